@@ -1,0 +1,13 @@
+// Separates the text sentences, binary fixes and correction frames that share one noisy wire, and
+// groups them into one position fix per tick.
+
+pub module
+
+import ./src/message
+
+pub type Tick = message.Tick
+pub type Message = message.Message
+pub type Body = message.Body
+pub type Position = message.Position
+pub type Correction = message.Correction
+pub type Offset = message.Offset
