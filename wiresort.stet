@@ -3,6 +3,7 @@
 
 pub module
 
+import ./src/frame
 import ./src/message
 
 pub type Tick = message.Tick
@@ -11,3 +12,7 @@ pub type Body = message.Body
 pub type Position = message.Position
 pub type Correction = message.Correction
 pub type Offset = message.Offset
+pub type Unencodable = frame.Unencodable
+
+// Returns the bytes that a receiver would send for a message.
+pub fn encode(outgoing: Message) -> List<u8> fails Unencodable { frame.encode(outgoing) }
