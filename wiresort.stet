@@ -5,6 +5,7 @@ pub module
 
 import ./src/frame
 import ./src/message
+import ./src/scanner
 
 pub type Tick = message.Tick
 pub type Message = message.Message
@@ -13,6 +14,8 @@ pub type Position = message.Position
 pub type Correction = message.Correction
 pub type Offset = message.Offset
 pub type Unencodable = frame.Unencodable
+pub type Scanner = scanner.Scanner
+pub type Counts = scanner.Counts
 
 // Returns the bytes that a receiver would send for a message.
 pub fn encode(outgoing: Message) -> List<u8> fails Unencodable { frame.encode(outgoing) }

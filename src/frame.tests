@@ -1,26 +1,15 @@
 import codec
+import ./samples { correction, position, sentence }
 
-fn sentence(text: Str) -> Message { Message { tick: 42, body: :sentence(text) } }
-
-fn position() -> Message {
-  Message {
-    tick: 42,
-    body: :position(Position { east_cm: 1000, north_cm: -2, speed_cm_per_s: 500 }),
-  }
+fn one_of_each() -> List<Message> {
+  [sentence(42, "SAT,9,120"), position(42), correction(42, "$#%")]
 }
-
-fn correction(station_data: [u8]) -> Message {
-  offset = Offset { east_cm: -30, north_cm: 7 }
-  Message { tick: 42, body: :correction(Correction { offset, station_data }) }
-}
-
-fn one_of_each() -> List<Message> { [sentence("SAT,9,120"), position(), correction("$#%")] }
 
 // These were worked out in another language, with a CRC that goes a bit at a time.
 test "each format, byte for byte" {
-  expect encode(sentence("SAT,9,120")) == "$0000002A,SAT,9,120*1F33E74A\r\n".bytes
-  expect codec.hex(encode(position())) == "232a000000e8030000fefffffff4019e8ec7e282"
-  expect codec.hex(encode(correction("$#%"))) == "2503002a000000e2ff0700242325ba81e4a28e"
+  expect encode(sentence(42, "SAT,9,120")) == "$0000002A,SAT,9,120*1F33E74A\r\n".bytes
+  expect codec.hex(encode(position(42))) == "232a000000e8030000fefffffff4019e8ec7e282"
+  expect codec.hex(encode(correction(42, "$#%"))) == "2503002a000000e2ff0700242325ba81e4a28e"
 }
 
 fn expect_to_read_back(message: Message, following: [u8]) {
@@ -52,14 +41,14 @@ test "a message reads back, whatever follows it" (
 }
 
 test "the largest messages read back, and larger ones are refused" {
-  expect_to_read_back(sentence("$".repeat(100)), [])
-  expect_to_read_back(correction("%".repeat(1008)), [])
-  expect encode(sentence("$".repeat(101))) fails :text_too_long
-  expect encode(correction("%".repeat(1009))) fails :station_data_too_long
+  expect_to_read_back(sentence(42, "$".repeat(100)), [])
+  expect_to_read_back(correction(42, "%".repeat(1008)), [])
+  expect encode(sentence(42, "$".repeat(101))) fails :text_too_long
+  expect encode(correction(42, "%".repeat(1009))) fails :station_data_too_long
 }
 
 test "text that a sentence can't hold is refused" {
-  expect encode(sentence(each("ab*", "ab\r\n", "abé"))) fails :bad_character(2)
+  expect encode(sentence(42, each("ab*", "ab\r\n", "abé"))) fails :bad_character(2)
 }
 
 test "a frame is undecided until its last byte" {
