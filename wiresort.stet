@@ -3,7 +3,9 @@
 
 pub module
 
+import ./src/fix
 import ./src/frame
+import ./src/grouper
 import ./src/message
 import ./src/scanner
 
@@ -16,6 +18,9 @@ pub type Offset = message.Offset
 pub type Unencodable = frame.Unencodable
 pub type Scanner = scanner.Scanner
 pub type Counts = scanner.Counts
+pub type Grouper = grouper.Grouper
+pub type Fix = fix.Fix
+pub type Quality = fix.Quality
 
 // Returns the bytes that a receiver would send for a message.
 pub fn encode(outgoing: Message) -> List<u8> fails Unencodable { frame.encode(outgoing) }

@@ -1,0 +1,41 @@
+// A position fix, and what each message adds to one.
+
+import ./message { Message, Offset, Position, Tick }
+
+// What the sentence "SAT,9,120" says: nine satellites were used, and the fix is good to 120 cm.
+pub data Quality { satellites: u8, accuracy_cm: u16 }
+
+// All that the receiver said about one tick.
+pub data Fix {
+  // How many times the receiver's ticks had started over. Within a run, they only rise.
+  run: Int,
+  tick: Tick,
+  measured: Position,
+  offset: Offset?,
+  quality: Quality?,
+}
+
+// How far east the receiver is, with the tick's correction applied if there was one.
+pub fn Fix.east_cm(self) -> Int { Int(@measured.east_cm) + (@offset?.east_cm else 0) }
+
+// How far north the receiver is, with the tick's correction applied if there was one.
+pub fn Fix.north_cm(self) -> Int { Int(@measured.north_cm) + (@offset?.north_cm else 0) }
+
+pub type Part = measured(Position) | offset(Offset) | quality(Quality)
+
+// Returns none for a sentence that isn't a well-formed SAT.
+pub fn part_in(message: Message) -> Part? {
+  match message.body {
+    :position(position) => :measured(position)
+    :correction(correction) => :offset(correction.offset)
+    :sentence(text) => :quality(try parse_quality(text))
+  }
+}
+
+fn parse_quality(text: Str) -> Quality? {
+  (satellites, accuracy) = (try text.strip_prefix("SAT,")).cut(',')
+  Quality {
+    satellites: try u8.of(try satellites.parse_digits(10)),
+    accuracy_cm: try u16.of(try (try accuracy).parse_digits(10)),
+  }
+}

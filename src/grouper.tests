@@ -1,0 +1,107 @@
+import ./samples { correction, position, sentence }
+
+fn fixes_of(messages: [Message]) -> List<Fix> {
+  var grouper = Grouper.new()
+  var fixes = messages.filter_map(message => grouper.add(message))
+  if grouper.flush() is some(last) { fixes.push(last) }
+  fixes
+}
+
+// The run and the tick of each fix that comes from positions with these ticks.
+fn stamps_of(ticks: [Tick]) -> List<(Int, Tick)> {
+  fixes_of(ticks.map(tick => position(tick))).map(fix => (fix.run, fix.tick))
+}
+
+test "a fix is ready as soon as it has all three parts, in any order" {
+  var parts: List<Message> = [position(7), correction(7, []), sentence(7, "SAT,9,120")]
+  var grouper = Grouper.new()
+  expect grouper.add(parts.remove(each(0..3))) is none
+  expect grouper.add(parts.remove(each(0..2))) is none
+  fix = try grouper.add(parts[0])
+  expect fix.tick == 7 and fix.east_cm() == 970 and fix.quality?.satellites == 9
+  expect grouper.flush() is none
+}
+
+test "a correction is never lent to the tick before or after" {
+  fixes = fixes_of([position(1), correction(2, []), position(3), correction(2, [])])
+  expect fixes.map(fix => fix.tick) == [1, 3] and fixes.all(fix => fix.offset is none)
+}
+
+test "any sentence with a later tick closes the tick before" {
+  var grouper = Grouper.new()
+  expect grouper.add(position(1)) is none
+  expect grouper.add(sentence(2, "LOG,tunnel"))?.tick == 1
+}
+
+test "parts that come after their tick is closed are counted as late" {
+  var grouper = Grouper.new()
+  _ = grouper.add(position(5))
+  expect grouper.flush()?.tick == 5
+  for message in [position(5), correction(5, []), position(4), sentence(5, "LOG,hello")] {
+    expect grouper.add(message) is none
+  }
+
+  expect grouper.late_messages == 3 and grouper.flush() is none
+}
+
+test "a flush leaves a tick open until it has a position" {
+  var grouper = Grouper.new()
+  _ = grouper.add(correction(5, []))
+  expect grouper.flush() is none
+  _ = grouper.add(position(5))
+  expect (try grouper.flush()).east_cm() == 970
+}
+
+test "fixes resume after a restart, a wrap or a stray tick from the far future" {
+  expect stamps_of([900, 0, 1, 2, 3]) == [(0, 900), (1, 2), (1, 3)]
+  expect stamps_of([900, 0, 0, 1, 1, 2, 2]) == [(0, 900), (1, 2)]
+  expect stamps_of([0xffff_ffff, 0, 1, 2]) == [(0, 0xffff_ffff), (1, 2)]
+  expect stamps_of([1, 4_000_000, 2, 3, 4, 5]) == [(0, 1), (0, 4_000_000), (1, 4), (1, 5)]
+}
+
+test "stragglers aren't a restart" {
+  expect stamps_of([10, 7, 8, 11, 9, 10, 12]) == [(0, 10), (0, 11), (0, 12)]
+  expect stamps_of([10, 9, 8, 7, 6]) == [(0, 10)]
+  expect stamps_of([10, 9, 9, 9, 9]) == [(0, 10)]
+}
+
+type Step = next_tick | position(i32) | correction(i16) | good_sky | poor_sky | remark
+
+test "when ticks never go back, each that has a position gets one fix, of its first parts" (
+  steps: List<Step>,
+) {
+  var messages = List<Message>(), last_tick: Tick = 0
+  for step in steps {
+    match step {
+      :next_tick => last_tick += 1
+      :position(east_cm) => messages.push(position(last_tick, east_cm))
+      :correction(east_cm) => messages.push(correction(last_tick, "", east_cm))
+      :good_sky => messages.push(sentence(last_tick, "SAT,12,80"))
+      :poor_sky => messages.push(sentence(last_tick, "SAT,4,900"))
+      :remark => messages.push(sentence(last_tick, "LOG,hello"))
+    }
+  }
+
+  var expected = List<Fix>()
+  for tick in 0..=last_tick {
+    if plain_fix(messages, u32(tick)) is some(fix) { expected.push(fix) }
+  }
+
+  expect fixes_of(messages) == expected
+}
+
+fn plain_fix(messages: [Message], tick: Tick) -> Fix? {
+  var measured: Position? = none, offset: Offset? = none, quality: Quality? = none
+  for message in reverse messages {
+    if message.tick != tick { continue }
+    match message.body {
+      :position(place) => measured = place
+      :correction(body) => offset = body.offset
+      :sentence("SAT,12,80") => quality = Quality { satellites: 12, accuracy_cm: 80 }
+      :sentence("SAT,4,900") => quality = Quality { satellites: 4, accuracy_cm: 900 }
+      :sentence(_) => {}
+    }
+  }
+
+  Fix { run: 0, tick, measured: try measured, offset, quality }
+}
