@@ -1,5 +1,7 @@
 // Separates the text sentences, binary fixes and correction frames that share one noisy wire, and
 // groups them into one position fix per tick.
+//
+// Most programs only need a Sorter. Its two halves, Scanner and Grouper, can also be used alone.
 
 pub module
 
@@ -21,6 +23,38 @@ pub type Counts = scanner.Counts
 pub type Grouper = grouper.Grouper
 pub type Fix = fix.Fix
 pub type Quality = fix.Quality
+
+// A fix comes just after the message that completed its tick or began a later one.
+pub type Event = message(Message) | fix(Fix)
+
+pub type Sorter { scanner: Scanner, grouper: Grouper }
+
+pub fn Sorter.new() -> Sorter { Sorter { scanner: Scanner.new(), grouper: Grouper.new() } }
+
+// Takes the wire's next bytes, of any number, and reports each message and fix that's now ready.
+pub fn Sorter.push(edit self, chunk: [u8], report: fn(Event)) {
+  @scanner.push(chunk, found => report_with_fix(found, edit @grouper, report))
+}
+
+// Reports all that's being held back. Call it when the stream ends or the wire falls quiet, and not
+// after every read, since a message that has only partly arrived becomes noise.
+pub fn Sorter.flush(edit self, report: fn(Event)) {
+  @scanner.flush(found => report_with_fix(found, edit @grouper, report))
+  if @grouper.flush() is some(last) { report(:fix(last)) }
+}
+
+fn report_with_fix(found: Message, edit groups: Grouper, report: fn(Event)) {
+  report(:message(found))
+  if groups.add(found) is some(ready) { report(:fix(ready)) }
+}
+
+pub fn Sorter.counts(self) -> Counts { @scanner.counts }
+
+// The bytes that have been pushed, but can't be counted as a message or as noise yet.
+pub fn Sorter.held_bytes(self) -> Int { @scanner.held_bytes }
+
+// The positions, corrections and SAT sentences that were reported, but came too late for a fix.
+pub fn Sorter.late_messages(self) -> Int { @grouper.late_messages }
 
 // Returns the bytes that a receiver would send for a message.
 pub fn encode(outgoing: Message) -> List<u8> fails Unencodable { frame.encode(outgoing) }

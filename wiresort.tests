@@ -1,0 +1,65 @@
+import random
+import ./src/samples { correction, position, sentence }
+
+fn label(event: Event) -> Text {
+  match event {
+    :message(found) => "message {found.tick}"
+    :fix(ready) => "fix {ready.tick} at {ready.east_cm()}"
+  }
+}
+
+test "a flush groups the messages that it frees, and then closes the last tick" {
+  var sorter = Sorter.new(), events = List<Text>()
+  cut_off = encode(correction(1, "x".repeat(500)))
+  wire = concat([
+    encode(position(1)),
+    cut_off[..40],
+    encode(correction(1, [])),
+    encode(position(2)),
+    encode(position(0)),
+  ])
+
+  sorter.push(wire, event => events.push(label(event)))
+  expect events == ["message 1"] and sorter.held_bytes() == 96
+
+  events.clear()
+  sorter.flush(event => events.push(label(event)))
+  expect events == ["message 1", "message 2", "fix 1 at 970", "message 0", "fix 2 at 1000"]
+  expect sorter.counts()
+    == Counts { messages: 4, message_bytes: 76, noise_bytes: 40, false_starts: 1 }
+  expect sorter.held_bytes() == 0 and sorter.late_messages() == 1
+}
+
+// Puts a message on the wire, but sometimes cuts it short. Returns whether it's intact.
+fn send(outgoing: Message, edit wire: List<u8>, edit rng: random.Rng) -> Bool {
+  bytes = encode(outgoing)
+  is_intact = rng.chance(0.7)
+  wire.extend(bytes[..if is_intact { bytes.size } else { rng.below(bytes.size) }])
+  is_intact
+}
+
+test "each fix has exactly the parts of its own tick that were sent intact" (seed: u64) {
+  var rng = random.new(seed), wire = List<u8>(), expected = List<Fix>()
+  for number in 0..40 {
+    tick = u32(number)
+    has_offset = send(correction(tick, rng.bytes(rng.below(300)), i16(tick)), edit wire, edit rng)
+    has_position = send(position(tick, i32(tick)), edit wire, edit rng)
+    has_quality = send(sentence(tick, "SAT,9,{tick}"), edit wire, edit rng)
+    if not has_position { continue }
+    expected.push(Fix {
+      run: 0,
+      tick,
+      measured: Position { east_cm: i32(tick), north_cm: -2, speed_cm_per_s: 500 },
+      offset: if has_offset { Offset { east_cm: i16(tick), north_cm: 7 } } else { none },
+      quality: if has_quality { Quality { satellites: 9, accuracy_cm: u16(tick) } } else { none },
+    })
+  }
+
+  var sorter = Sorter.new(), fixes = List<Fix>()
+  for chunk in wire.chunks(1 + rng.below(200)) {
+    sorter.push(chunk, event => if event is :fix(ready) { fixes.push(ready) })
+  }
+
+  sorter.flush(event => if event is :fix(ready) { fixes.push(ready) })
+  expect fixes == expected
+}
