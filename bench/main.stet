@@ -1,0 +1,61 @@
+// Times the sorter on a day of tours, and on the streams that cost it the most.
+
+import random
+import wiresort { Sorter }
+import ../demo/receiver
+
+// A day of the demo's receiver is about this many bytes.
+const stream_size = 150_000_000
+
+data Load { name: Text, wire: List<u8> }
+
+fn repeated(pattern: [u8]) -> List<u8> {
+  List.filled_by(100_000 * pattern.size, at => pattern[at % pattern.size])
+}
+
+// Pushes the wire again and again, and returns the nanoseconds that each byte took.
+fn time_per_byte(wire: [u8], chunk_size: Size) -> F64 {
+  var sorter = Sorter.new(), fixes = 0
+  rounds = stream_size.ceil_div(wire.size)
+  start = Clock.monotonic()
+  for _ in 0..rounds {
+    for chunk in wire.chunks(chunk_size) {
+      sorter.push(chunk, event => if event is :fix(_) { fixes += 1 })
+    }
+  }
+
+  sorter.flush(event => if event is :fix(_) { fixes += 1 })
+  elapsed = Clock.monotonic() - start
+
+  // Using the results also keeps the compiler from dropping the work.
+  counts = sorter.counts()
+  if counts.message_bytes + counts.noise_bytes != rounds * wire.size or fixes > counts.messages {
+    panic("the counts don't add up")
+  }
+
+  elapsed.float_seconds() * 1e9 / F64(rounds * wire.size)
+}
+
+fn main() {
+  var rng = random.new(1)
+  loads = [
+    Load { name: "clean tours", wire: receiver.after_tour(1, damage_rate: 0.0).wire },
+    Load { name: "10% damaged", wire: receiver.after_tour(1, damage_rate: 0.1).wire },
+    Load { name: "random bytes", wire: rng.bytes(4_000_000) },
+    Load { name: "false fixes", wire: repeated("#") },
+    Load { name: "false sentences", wire: repeated("$00000000,") },
+
+    // Every other byte begins a correction of about 800 bytes.
+    Load { name: "false corrections", wire: repeated(['%', '%', 3, 3]) },
+  ]
+
+  chunk_sizes = [65_536, 64, 1]
+  print_row("ns a byte, in chunks of", chunk_sizes.map(size => "{size}"))
+  for load in loads {
+    print_row(load.name, chunk_sizes.map(size => time_per_byte(load.wire, size).to_fixed(2)))
+  }
+}
+
+fn print_row(title: Str, cells: [Text]) {
+  Console.print(title.pad_end(24) + cells.map(cell => cell.pad_start(8)).join(""))
+}
