@@ -10,7 +10,21 @@ const stream_size = 150_000_000
 data Load { name: Text, wire: List<u8> }
 
 fn repeated(pattern: [u8]) -> List<u8> {
-  List.filled_by(100_000 * pattern.size, at => pattern[at % pattern.size])
+  List.filled_by(4000 * pattern.size, at => pattern[at % pattern.size])
+}
+
+// A false start only costs a CRC if it ends in something that could be one.
+const wrong_check: [u8] = [0x80; 5]
+
+// Every third byte begins a correction, and they all end at the same check.
+fn nested_corrections() -> List<u8> {
+  var wire = List<u8>()
+  for start in 0..=1008 by 3 {
+    wire.push('%')
+    wire.put_le16(u16(1008 - start))
+  }
+
+  concat([wire, [0; 8], wrong_check])
 }
 
 // Pushes the wire again and again, and returns the nanoseconds that each byte took.
@@ -42,11 +56,9 @@ fn main() {
     Load { name: "clean tours", wire: receiver.after_tour(1, damage_rate: 0.0).wire },
     Load { name: "10% damaged", wire: receiver.after_tour(1, damage_rate: 0.1).wire },
     Load { name: "random bytes", wire: rng.bytes(4_000_000) },
-    Load { name: "false fixes", wire: repeated("#") },
-    Load { name: "false sentences", wire: repeated("$00000000,") },
-
-    // Every other byte begins a correction of about 800 bytes.
-    Load { name: "false corrections", wire: repeated(['%', '%', 3, 3]) },
+    Load { name: "false fixes", wire: repeated(concat(["#", wrong_check, " "])) },
+    Load { name: "false sentences", wire: repeated("{"$00000000,".repeat(11)}*00000000\r\n") },
+    Load { name: "false corrections", wire: repeated(nested_corrections()) },
   ]
 
   chunk_sizes = [65_536, 64, 1]

@@ -36,3 +36,6 @@ pub fn to_septets(number: u32) -> u64 {
     | ((bits <<% 3) & 0x7f00_0000)
     | ((bits <<% 4) & 0x7f_0000_0000)
 }
+
+// Whether to_septets could have returned this word.
+pub fn are_septets(word: u64) -> Bool { (word & ~u64(0x0f_7f7f_7f7f)) == 0x80_8080_8080 }

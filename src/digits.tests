@@ -14,6 +14,7 @@ test "only upper-case hex digits are read, in every place" {
 }
 
 test "septets hold seven bits each, lowest first" (number: u32) {
+  expect are_septets(to_septets(number))
   for place in 0..5 {
     expect to_septets(number).le_bytes()[place] == 128 + (number >> (7 * place)) % 128
   }

@@ -82,13 +82,15 @@ fn put_binary_check(edit frame: List<u8>) {
   frame.extend(check[..binary_check_size])
 }
 
-// What a candidate turned out to be. A whole one comes with its frame's size. Only `undecided` can
-// change as more bytes arrive.
-pub type Verdict = whole(Message, Size) | false_start | undecided
+pub type FrameSize = Int where 1 <= it <= max_frame_size
+
+// What a candidate turned out to be. A whole one comes with its frame's size, and an undecided one
+// with the number of bytes that it needs before it's worth examining again.
+pub type Verdict = whole(Message, FrameSize) | false_start | undecided(FrameSize)
 
 // Judges the frame that may begin at the first byte. The bytes can run on past its end.
 pub fn examine(bytes: [u8]) -> Verdict {
-  marker = bytes.first() else return :undecided
+  marker = bytes.first() else return :undecided(1)
   match marker {
     '$' => examine_sentence(bytes)
     '#' => examine_position(bytes)
@@ -98,17 +100,17 @@ pub fn examine(bytes: [u8]) -> Verdict {
 }
 
 fn examine_sentence(bytes: [u8]) -> Verdict {
-  if bytes.size < text_start { return :undecided }
+  if bytes.size < text_start { return :undecided(text_start) }
   if bytes[text_start - 1] != ',' { return :false_start }
   tick = digits.from_hex(bytes.load_be64(1)) else return :false_start
 
   text = bytes[text_start..].first_items(max_text_size).span(text_characters)
   star = text_start + text.size
-  if star == bytes.size { return :undecided }
+  if star == bytes.size { return :undecided(star + 1) }
   if bytes[star] != '*' { return :false_start }
 
   size = star + sentence_ending_size
-  if bytes.size < size { return :undecided }
+  if bytes.size < size { return :undecided(size) }
   if bytes[size - 2] != '\r' or bytes[size - 1] != '\n' { return :false_start }
   check = digits.to_hex(crc.crc32c(0, bytes[..star + 1]))
   if bytes.load_be64(star + 1) != check { return :false_start }
@@ -116,7 +118,7 @@ fn examine_sentence(bytes: [u8]) -> Verdict {
 }
 
 fn examine_position(bytes: [u8]) -> Verdict {
-  frame = bytes.slice(0, position_frame_size) else return :undecided
+  frame = bytes.slice(0, position_frame_size) else return :undecided(position_frame_size)
   if not passes_binary_check(frame) { return :false_start }
 
   position = Position {
@@ -129,20 +131,24 @@ fn examine_position(bytes: [u8]) -> Verdict {
 }
 
 fn examine_correction(bytes: [u8]) -> Verdict {
-  data_size = bytes.le16(1) else return :undecided
+  data_size = bytes.le16(1) else return :undecided(3)
   if data_size > max_station_data_size { return :false_start }
   data_end = station_data_start + Int(data_size)
-  frame = bytes.slice(0, data_end + binary_check_size) else return :undecided
+  size = data_end + binary_check_size
+  frame = bytes.slice(0, size) else return :undecided(size)
   if not passes_binary_check(frame) { return :false_start }
 
   offset = Offset { east_cm: i16.wrap(frame.load_le16(7)), north_cm: i16.wrap(frame.load_le16(9)) }
   correction = Correction { offset, station_data: frame[station_data_start..data_end] }
-  :whole(Message { tick: frame.load_le32(3), body: :correction(correction) }, frame.size)
+  :whole(Message { tick: frame.load_le32(3), body: :correction(correction) }, size)
 }
 
 fn passes_binary_check(frame: [u8]) -> Bool {
   require frame.size >= 8
 
   stated = frame.load_le64(frame.size - 8) >> (8 * (8 - binary_check_size))
+
+  // This spares the CRC for all but one random false start in 256.
+  if not digits.are_septets(stated) { return false }
   stated == digits.to_septets(crc.crc32c(0, frame[..frame.size - binary_check_size]))
 }

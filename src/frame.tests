@@ -54,7 +54,9 @@ test "text that a sentence can't hold is refused" {
 test "a frame is undecided until its last byte" {
   for message in one_of_each() {
     frame = encode(message)
-    for size in 0..frame.size { expect examine(frame[..size]) == :undecided }
+    for size in 0..frame.size {
+      expect examine(frame[..size]) is :undecided(needed) and size < needed <= frame.size
+    }
   }
 }
 

@@ -4,7 +4,7 @@
 // at the very next byte, so any message that began inside it is still found. Chunks are scanned
 // where they lie. The window is only for candidates that cross from one chunk to the next.
 
-import ./frame { max_frame_size, start_markers }
+import ./frame { FrameSize, max_frame_size, start_markers }
 import ./message { Message }
 
 // There's room for an undecided candidate, and for enough of the next chunk to decide every
@@ -25,11 +25,13 @@ pub type Scanner {
   window: [u8; window_size],
   // The window begins with this many bytes that aren't counted yet, from an undecided candidate on.
   pub readonly held_bytes: HeldSize,
+  // That candidate stays undecided until it has at least this many.
+  needed_bytes: FrameSize,
   pub readonly counts: Counts,
 }
 
 pub fn Scanner.new() -> Scanner {
-  Scanner { window: [0; window_size], held_bytes: 0, counts: Counts {} }
+  Scanner { window: [0; window_size], held_bytes: 0, needed_bytes: 1, counts: Counts {} }
 }
 
 // Takes the stream's next bytes, and delivers each message that can now be decided, in order.
@@ -39,10 +41,16 @@ pub fn Scanner.push(edit self, chunk: [u8], deliver: fn(Message)) {
     joined = chunk.first_items(max_frame_size)
     filled = @held_bytes + joined.size
     @window[@held_bytes..filled].copy_from(joined)
-    decided = scan(@window[..filled], :may_continue, edit @counts, deliver)
+    if filled < @needed_bytes {
+      @held_bytes = filled
+      return
+    }
+
+    (decided, needed) = scan(@window[..filled], :may_continue, edit @counts, deliver)
     if joined.size == chunk.size {
       if decided > 0 { @window.copy_items(decided, 0, filled - decided) }
       @held_bytes = filled - decided
+      @needed_bytes = needed
       return
     }
 
@@ -50,9 +58,10 @@ pub fn Scanner.push(edit self, chunk: [u8], deliver: fn(Message)) {
   }
 
   rest = chunk[resume_at..]
-  undecided = rest[scan(rest, :may_continue, edit @counts, deliver)..]
-  @window[..undecided.size].copy_from(undecided)
-  @held_bytes = undecided.size
+  (decided, needed) = scan(rest, :may_continue, edit @counts, deliver)
+  @window[..rest.size - decided].copy_from(rest[decided..])
+  @held_bytes = rest.size - decided
+  @needed_bytes = needed
 }
 
 // Gives up on the candidates that are waiting for more bytes, and delivers the messages behind
@@ -66,8 +75,13 @@ pub fn Scanner.flush(edit self, deliver: fn(Message)) {
 type Stream = may_continue | has_ended
 
 // Counts bytes and delivers messages, up to the first candidate that has to wait for more of the
-// stream. Returns the number of bytes that it counted.
-fn scan(bytes: [u8], stream: Stream, edit counts: Counts, deliver: fn(Message)) -> Size {
+// stream. Returns how many bytes it counted, and how many it needs from there to get any further.
+fn scan(
+  bytes: [u8],
+  stream: Stream,
+  edit counts: Counts,
+  deliver: fn(Message),
+) -> (Size, FrameSize) {
   var at: Size = 0
   while at < bytes.size {
     if not start_markers.has(bytes[at]) {
@@ -84,8 +98,8 @@ fn scan(bytes: [u8], stream: Stream, edit counts: Counts, deliver: fn(Message)) 
         at += size
         deliver(message)
       }
-      :undecided if stream is :may_continue => break
-      :undecided | :false_start => {
+      :undecided(needed) if stream is :may_continue => return (at, needed)
+      :undecided(_) | :false_start => {
         counts.false_starts += 1
         counts.noise_bytes += 1
         at += 1
@@ -93,5 +107,5 @@ fn scan(bytes: [u8], stream: Stream, edit counts: Counts, deliver: fn(Message)) 
     }
   }
 
-  at
+  (at, 1)
 }
