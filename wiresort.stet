@@ -5,6 +5,9 @@
 
 pub module
 
+// Every index and shift has to be proved safe, so that nothing on the wire can crash the caller.
+must only panic explicitly
+
 import ./src/fix
 import ./src/frame
 import ./src/grouper

@@ -4,6 +4,7 @@
 // at the very next byte, so any message that began inside it is still found. Chunks are scanned
 // where they lie. The window is only for candidates that cross from one chunk to the next.
 
+import cost
 import ./frame { FrameSize, max_frame_size, start_markers }
 import ./message { Message }
 
@@ -21,6 +22,8 @@ pub data Counts {
   false_starts: Int = 0,
 }
 
+pub spec fn Counts.total_bytes(self) -> Int { @message_bytes + @noise_bytes }
+
 pub type Scanner {
   window: [u8; window_size],
   // The window begins with this many bytes that aren't counted yet, from an undecided candidate on.
@@ -36,6 +39,10 @@ pub fn Scanner.new() -> Scanner {
 
 // Takes the stream's next bytes, and delivers each message that can now be decided, in order.
 pub fn Scanner.push(edit self, chunk: [u8], deliver: fn(Message)) {
+  // Every byte is counted once, or is still held.
+  claim @counts.total_bytes() + @held_bytes
+    == (old @counts).total_bytes() + old @held_bytes + chunk.size
+
   var resume_at: Size = 0
   if @held_bytes > 0 {
     joined = chunk.first_items(max_frame_size)
@@ -68,6 +75,8 @@ pub fn Scanner.push(edit self, chunk: [u8], deliver: fn(Message)) {
 // them. Call it when the stream ends or the wire falls quiet. The scanner can be used again
 // afterward.
 pub fn Scanner.flush(edit self, deliver: fn(Message)) {
+  claim @counts.total_bytes() == (old @counts).total_bytes() + old @held_bytes and @held_bytes == 0
+
   _ = scan(@window[..@held_bytes], :has_ended, edit @counts, deliver)
   @held_bytes = 0
 }
@@ -82,30 +91,99 @@ fn scan(
   edit counts: Counts,
   deliver: fn(Message),
 ) -> (Size, FrameSize) {
-  var at: Size = 0
+  claim result.0 <= bytes.size < result.0 + result.1
+  claim if stream is :has_ended { result.0 == bytes.size }
+  claim counts.total_bytes() == (old counts).total_bytes() + result.0
+
+  var at: Size = 0, needed: FrameSize = 1
   while at < bytes.size {
+    invariant at <= bytes.size
+    decreases bytes.size - at
+
+    found = search(bytes[at..], stream)
+    counts.noise_bytes = plus(counts.noise_bytes, found.noise_size)
+    counts.false_starts = plus(counts.false_starts, found.false_starts)
+    at += found.noise_size
+    match found.next {
+      :waiting_for(size) => {
+        needed = size
+        break
+      }
+      :message(message, size) => {
+        counts.messages += 1
+        counts.message_bytes = plus(counts.message_bytes, size)
+        at += size
+        deliver(message)
+      }
+    }
+  }
+
+  // A proof only covers the closures in this package, so push's indexes rest on the test as well.
+  prove at <= bytes.size < at + needed
+  if not (at <= bytes.size < at + needed) { panic("a scan only stops for want of bytes") }
+  (at, needed)
+}
+
+fn plus(count: Int, more: Size) -> Int {
+  count.checked_add(more) else panic("no wire carries 2^63 bytes")
+}
+
+// A stretch of noise, which may be empty, and what comes after it.
+data Found { noise_size: Size, false_starts: Size, next: Next }
+type Next = message(Message, FrameSize) | waiting_for(FrameSize)
+
+// Passes over noise and false starts, as far as the first message or the first need for more bytes.
+inline fn search(bytes: [u8], stream: Stream) -> Found {
+  claim result.noise_size <= bytes.size
+  claim if result.next is :message(_, size) { result.noise_size + size <= bytes.size }
+  claim if result.next is :waiting_for(needed) { bytes.size < result.noise_size + needed }
+  claim if result.next is :waiting_for(_) and stream is :has_ended {
+    result.noise_size == bytes.size
+  }
+
+  // No byte becomes noise if a message begins at it, or if one still might.
+  claim every start in 0..result.noise_size { is_noise(frame.examine(bytes[start..]), stream) }
+
+  // It stops only at a real message, or at a candidate that really is undecided.
+  claim match result.next {
+    :message(message, size) => frame.examine(bytes[result.noise_size..]) == :whole(message, size)
+    :waiting_for(needed) => frame.examine(bytes[result.noise_size..]) == :undecided(needed)
+  }
+
+  // Each byte begins at most one candidate, and the dearest costs one CRC of the largest frame.
+  claim cost.steps() <= 1000 * (result.noise_size + 1)
+
+  var at: Size = 0, false_starts: Size = 0
+  while at < bytes.size {
+    invariant false_starts <= at <= bytes.size
+    invariant every start in 0..at { is_noise(frame.examine(bytes[start..]), stream) }
+
     if not start_markers.has(bytes[at]) {
-      noise_size = bytes[at..].find_in_or_end(start_markers)
-      counts.noise_bytes += noise_size
-      at += noise_size
+      at += 1 + bytes[at + 1..].find_in_or_end(start_markers)
       continue
     }
 
     match frame.examine(bytes[at..]) {
-      :whole(message, size) => {
-        counts.messages += 1
-        counts.message_bytes += size
-        at += size
-        deliver(message)
+      :whole(message, size) => return Found {
+        noise_size: at,
+        false_starts,
+        next: :message(message, size),
       }
-      :undecided(needed) if stream is :may_continue => return (at, needed)
+      :undecided(needed) if stream is :may_continue => return Found {
+        noise_size: at,
+        false_starts,
+        next: :waiting_for(needed),
+      }
       :undecided(_) | :false_start => {
-        counts.false_starts += 1
-        counts.noise_bytes += 1
+        false_starts += 1
         at += 1
       }
     }
   }
 
-  (at, 1)
+  Found { noise_size: at, false_starts, next: :waiting_for(1) }
+}
+
+spec fn is_noise(verdict: frame.Verdict, stream: Stream) -> Bool {
+  verdict is :false_start or (verdict is :undecided(_) and stream is :has_ended)
 }
