@@ -39,3 +39,7 @@ fn parse_quality(text: Str) -> Quality? {
     accuracy_cm: try u16.of(try (try accuracy).parse_digits(10)),
   }
 }
+
+pub spec fn Fix.is_before(self, run: Int, tick: Tick) -> Bool {
+  @run < run or (@run == run and @tick < tick)
+}

@@ -31,6 +31,9 @@ pub fn Grouper.new() -> Grouper { Grouper {} }
 // Takes the next message, and returns a fix if that completes its own tick or closes an earlier
 // one.
 pub fn Grouper.add(edit self, message: Message) -> Fix? {
+  // A new run only begins where ticks go back.
+  claim if message.tick >= old @newest.tick { @newest.run == old @newest.run }
+
   closed = @follow_tick(message)
   part = part_in(message) else return closed
   if message.tick != @newest.tick or @newest.is_delivered {
@@ -90,4 +93,22 @@ fn Group.deliver(edit self) -> Fix? {
   measured = try @measured
   @is_delivered = true
   Fix { run: @run, tick: @tick, measured, offset: @offset, quality: @quality }
+}
+
+// These definitions are for the laws in proved.stet.
+
+pub spec fn Grouper.tick(self) -> Tick { @newest.tick }
+
+pub spec fn holds(grouper: Grouper, part: Part) -> Bool {
+  match part {
+    :measured(position) => grouper.newest.measured == position
+    :offset(offset) => grouper.newest.offset == offset
+    :quality(quality) => grouper.newest.quality == quality
+  }
+}
+
+// Whether the grouper is done with this fix's tick.
+pub spec fn Grouper.has_closed(self, fix: Fix) -> Bool {
+  fix.is_before(@newest.run, @newest.tick)
+    or (fix.run == @newest.run and fix.tick == @newest.tick and @newest.is_delivered)
 }

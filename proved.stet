@@ -1,0 +1,82 @@
+// Laws about whole streams. This file is only here for its proofs, and users can't import it.
+
+import ./src/fix { Fix, Part, part_in }
+import ./src/grouper { Grouper, holds }
+import ./src/message { Message, Tick }
+import ./wiresort { Sorter }
+
+// Returns the fixes that come of any messages, in any order. A none stands for a flush.
+pub fn group_all(inputs: [Message?]) -> List<Fix> {
+  // A fix never combines messages stamped with different ticks.
+  claim every fix in result {
+    every part: Part {
+      if has_part(fix, part) { was_sent(inputs, fix.tick, part) }
+    }
+  }
+
+  // No tick of a run gets a second fix, and fixes never go back in time.
+  claim every later in 0..result.size {
+    every earlier in 0..later {
+      result[earlier].is_before(result[later].run, result[later].tick)
+    }
+  }
+
+  var grouper = Grouper.new(), fixes = List<Fix>()
+  for input in inputs {
+    invariant every part: Part {
+      if holds(grouper, part) { was_sent(inputs, grouper.tick(), part) }
+    }
+
+    invariant every fix in fixes {
+      every part: Part {
+        if has_part(fix, part) { was_sent(inputs, fix.tick, part) }
+      }
+    }
+
+    invariant every fix in fixes { grouper.has_closed(fix) }
+    invariant every later in 0..fixes.size {
+      every earlier in 0..later {
+        fixes[earlier].is_before(fixes[later].run, fixes[later].tick)
+      }
+    }
+
+    ready = if input is some(message) { grouper.add(message) } else { grouper.flush() }
+    if ready is some(fix) { fixes.push(fix) }
+  }
+
+  fixes
+}
+
+spec fn has_part(fix: Fix, part: Part) -> Bool {
+  match part {
+    :measured(position) => fix.measured == position
+    :offset(offset) => fix.offset == offset
+    :quality(quality) => fix.quality == quality
+  }
+}
+
+spec fn was_sent(inputs: [Message?], tick: Tick, part: Part) -> Bool {
+  any input in inputs {
+    input is some(message) and message.tick == tick and part_in(message) == part
+  }
+}
+
+// Sorts a stream that's cut into chunks in any way.
+pub fn sort_all(chunks: [[u8]]) -> Sorter {
+  // Every byte is counted once, as part of a message or as noise.
+  claim result.counts().message_bytes + result.counts().noise_bytes
+    == chunks.sum(chunk => chunk.size)
+  claim never allocates
+  claim terminates
+
+  var sorter = Sorter.new()
+  for done, chunk in chunks {
+    invariant sorter.counts().total_bytes() + sorter.held_bytes()
+      == chunks[..done].sum(each => each.size)
+
+    sorter.push(chunk, _ => {})
+  }
+
+  sorter.flush(_ => {})
+  sorter
+}
