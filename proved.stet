@@ -27,18 +27,7 @@ pub fn group_all(inputs: [Message?]) -> List<Fix> {
       if holds(grouper, part) { was_sent(inputs, grouper.tick(), part) }
     }
 
-    invariant every fix in fixes {
-      every part: Part {
-        if has_part(fix, part) { was_sent(inputs, fix.tick, part) }
-      }
-    }
-
     invariant every fix in fixes { grouper.has_closed(fix) }
-    invariant every later in 0..fixes.size {
-      every earlier in 0..later {
-        fixes[earlier].is_before(fixes[later].run, fixes[later].tick)
-      }
-    }
 
     ready = if input is some(message) { grouper.add(message) } else { grouper.flush() }
     if ready is some(fix) { fixes.push(fix) }

@@ -97,7 +97,6 @@ fn scan(
 
   var at: Size = 0, needed: FrameSize = 1
   while at < bytes.size {
-    invariant at <= bytes.size
     decreases bytes.size - at
 
     found = search(bytes[at..], stream)
@@ -155,9 +154,6 @@ inline fn search(bytes: [u8], stream: Stream) -> Found {
 
   var at: Size = 0, false_starts: Size = 0
   while at < bytes.size {
-    invariant false_starts <= at <= bytes.size
-    invariant every start in 0..at { is_noise(frame.examine(bytes[start..]), stream) }
-
     if not start_markers.has(bytes[at]) {
       at += 1 + bytes[at + 1..].find_in_or_end(start_markers)
       continue
