@@ -27,7 +27,7 @@ fn main() {
   sorter.flush(event => play_if_near(event, edit unplayed))
 
   counts = sorter.counts()
-  Console.print("\n{sent.intact_messages} messages crossed the wire intact.")
+  Console.print("\n{sent.intact_messages()} messages crossed the wire intact.")
   Console.print("{counts.messages} were found, among {counts.false_starts} false starts.")
   Console.print(
     "{sent.wire.size} bytes = {counts.message_bytes} in messages + {counts.noise_bytes} of noise"

@@ -12,7 +12,15 @@ pub type Receiver {
   damage_rate: F64,
   pub readonly tick: Tick = 0,
   pub readonly wire: List<u8> = [],
-  pub readonly intact_messages: Int = 0,
+  sent: List<Sent> = [],
+}
+
+// A frame as it was before any damage, and where on the wire it began.
+data Sent { frame: List<u8>, start: Size }
+
+// This looks at the wire itself, since static can happen to restore the end of a cut frame.
+pub fn Receiver.intact_messages(self) -> Int {
+  @sent.count(sent => @wire[sent.start..].starts_with(sent.frame))
 }
 
 // Returns a receiver that has been on the whole tour. The rate is each frame's chance of damage.
@@ -50,7 +58,8 @@ fn Receiver.report(edit self, east_cm: Int, north_cm: Int) {
 
 fn Receiver.send(edit self, body: Body) {
   var frame = wiresort.encode(Message { tick: @tick, body })
-  if @rng.chance(@damage_rate) { damage(edit frame, edit @rng) } else { @intact_messages += 1 }
+  @sent.push(Sent { frame, start: @wire.size })
+  if @rng.chance(@damage_rate) { damage(edit frame, edit @rng) }
   @wire.extend(frame)
 }
 

@@ -64,6 +64,13 @@ test "the next message's marker never completes a frame that lost its last byte"
   }
 }
 
+test "a cut frame is a message if the static after it happens to restore its end" {
+  sent = encode(position(1))
+  static = concat([sent[19..], "zzz"])
+  scanned = scan_in_chunks(concat([sent[..19], static]), [19])
+  expect scanned.frames == [sent] and scanned.counts.noise_bytes == 3
+}
+
 test "messages behind nested false starts are recovered" {
   frames = List.filled_by(60, tick => encode(position(u32(tick))))
   wire = concat([longest_false_start, "$00000001,#", longest_false_start, frames.join([])])
