@@ -12,3 +12,12 @@
 4. A tick whose position arrives in time gets one fix, and never a second.
 5. Only whole, undamaged messages are delivered, in the order they were sent, however the stream is cut into chunks.
 6. No stream can crash the sorter, make it grow, or cost it more than a fixed amount of work per byte.
+
+## Other rules
+- A whole frame inside an intact correction's data is only data. If the correction is damaged, the inner frame is delivered.
+- Every intact message is reported, even one that's late, repeated or of no use to a fix.
+- If a tick has two messages of one kind, its fix uses the first.
+- Any message with a later tick closes the tick before it. A position, correction or SAT sentence for a closed tick is counted as late.
+- A restart, or a tick count that wraps, costs the fixes of its first two ticks. The third's lacks whatever came before its position.
+- A flush leaves a tick open if it has no position yet.
+- A SAT sentence that's malformed, or has over 255 satellites or 65,535 cm, adds nothing to a fix.
