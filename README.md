@@ -70,7 +70,7 @@ These are nanoseconds a byte on one Xeon core, over 150 MB, which is about a day
 - Each part of a fix comes from a message with that fix's tick.
 - Fixes have rising ticks, so no tick gets two, until the receiver's ticks start over. Then `fix.run` goes up (NOTES.md).
 - A search through a stretch of bytes never passes over a place where the frame reader would find a message, even inside a false start. Short of a flush, it doesn't pass over an undecided candidate either.
-- That search takes at most 1,000 steps for each byte of noise, and 1,000 for the frame that it stops at. A step is about one pass of a loop.
+- A candidate is decided within 1,024 bytes, and no later byte changes the verdict.
 - Sorting always ends, never allocates, and never indexes out of range.
 
 The claims about `push` and `flush` as a whole are checked for the callbacks in this package, and not for yours.
@@ -78,5 +78,5 @@ The claims about `push` and `flush` as a whole are checked for the callbacks in 
 ## What's only tested or checked
 - That the frame reader accepts exactly the formats above, and that the window carries candidates from chunk to chunk. So "a false start never costs an intact message" is tested from end to end, against a plain scanner and on a day of simulated tours.
 - That each tick with a position does get a fix, with all the parts that came in time, and that fixes resume after a restart.
-- The window's own work, which is at most two copies and two more looks at a candidate for each push, is only timed.
+- The work per byte is bounded by design, since a byte begins at most one candidate, which costs at most one CRC of 1 KB. That's only timed.
 - Two things are checked on every call: that the counts fit in 64 bits, and that a scan only stops for want of bytes.

@@ -1,6 +1,7 @@
 // Laws about whole streams. This file is only here for its proofs, and users can't import it.
 
 import ./src/fix { Fix, Part, part_in }
+import ./src/frame { examine }
 import ./src/grouper { Grouper, holds }
 import ./src/message { Message, Tick }
 import ./wiresort { Sorter }
@@ -68,4 +69,13 @@ pub fn sort_all(chunks: [[u8]]) -> Sorter {
 
   sorter.flush(_ => {})
   sorter
+}
+
+// A candidate is decided by its first 1,024 bytes at the latest, and no later byte changes a
+// verdict.
+pub proof fn verdicts_are_prompt_and_final(bytes: [u8], arrived: Size) {
+  require arrived <= bytes.size
+
+  claim if arrived >= 1024 { examine(bytes[..arrived]) is not :undecided(_) }
+  claim examine(bytes[..arrived]) is :undecided(_) or examine(bytes[..arrived]) == examine(bytes)
 }

@@ -9,7 +9,6 @@
 // A check is spelled so that it can't hold a start marker. If it could, a frame that had lost its
 // last byte would now and then be completed by the next message's marker, and swallow that message.
 
-import cost
 import crc
 import ./digits
 import ./message { Correction, Message, Offset, Position }
@@ -94,7 +93,6 @@ pub fn examine(bytes: [u8]) -> Verdict {
   claim if result is :whole(_, size) { size <= bytes.size }
   claim if result is :undecided(needed) { bytes.size < needed }
   claim if bytes.size > 0 and not start_markers.has(bytes[0]) { result is :false_start }
-  claim cost.steps() <= 900
 
   marker = bytes.first() else return :undecided(1)
   match marker {

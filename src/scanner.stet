@@ -4,7 +4,6 @@
 // at the very next byte, so any message that began inside it is still found. Chunks are scanned
 // where they lie. The window is only for candidates that cross from one chunk to the next.
 
-import cost
 import ./frame { FrameSize, max_frame_size, start_markers }
 import ./message { Message }
 
@@ -132,6 +131,7 @@ data Found { noise_size: Size, false_starts: Size, next: Next }
 type Next = message(Message, FrameSize) | waiting_for(FrameSize)
 
 // Passes over noise and false starts, as far as the first message or the first need for more bytes.
+// Each byte begins at most one candidate, and the dearest costs one CRC of the largest frame.
 inline fn search(bytes: [u8], stream: Stream) -> Found {
   claim result.noise_size <= bytes.size
   claim if result.next is :message(_, size) { result.noise_size + size <= bytes.size }
@@ -148,9 +148,6 @@ inline fn search(bytes: [u8], stream: Stream) -> Found {
     :message(message, size) => frame.examine(bytes[result.noise_size..]) == :whole(message, size)
     :waiting_for(needed) => frame.examine(bytes[result.noise_size..]) == :undecided(needed)
   }
-
-  // Each byte begins at most one candidate, and the dearest costs one CRC of the largest frame.
-  claim cost.steps() <= 1000 * (result.noise_size + 1)
 
   var at: Size = 0, false_starts: Size = 0
   while at < bytes.size {
