@@ -1,7 +1,8 @@
 // Laws about whole streams. This file is only here for its proofs, and users can't import it.
 
 import ./src/fix { Fix, Part, part_in }
-import ./src/frame { examine }
+import ./src/format
+import ./src/frame { encode, examine }
 import ./src/grouper { Grouper, holds }
 import ./src/message { Message, Tick }
 import ./wiresort { Sorter }
@@ -78,4 +79,18 @@ pub proof fn verdicts_are_prompt_and_final(bytes: [u8], arrived: Size) {
 
   claim if arrived >= 1024 { examine(bytes[..arrived]) is not :undecided(_) }
   claim examine(bytes[..arrived]) is :undecided(_) or examine(bytes[..arrived]) == examine(bytes)
+}
+
+// The reader accepts whatever `encode` writes, whatever follows it, and finds the same message.
+pub proof fn reading_undoes_writing(message: Message, bytes: [u8]) {
+  claim if encode(message) returns written and bytes.starts_with(written) {
+    examine(bytes) is :whole(found, size) and found == message and size == written.size
+  }
+
+  if format.begins_with(bytes, message) { frame.intact_frames_are_accepted(bytes, message) }
+}
+
+// What the reader accepts is exactly what `encode` writes for the message that it finds.
+pub proof fn writing_undoes_reading(bytes: [u8]) {
+  claim if examine(bytes) is :whole(message, size) { encode(message) == bytes[..size] }
 }

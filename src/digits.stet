@@ -1,10 +1,14 @@
 // The two ways in which a frame spells a 32-bit number without using a start marker. Both work on
 // all of the digits at once, as the bytes of one word.
 
+import ./format
+
 const each_byte: u64 = 0x0101_0101_0101_0101
 
 // Returns eight upper-case hex digits, with the first in the word's highest byte.
 pub fn to_hex(number: u32) -> u64 {
+  claim result.be_bytes() == format.hex(number)
+
   var nibbles = u64(number)
   nibbles = (nibbles | (nibbles <<% 16)) & 0x0000_ffff_0000_ffff
   nibbles = (nibbles | (nibbles <<% 8)) & 0x00ff_00ff_00ff_00ff
@@ -25,9 +29,14 @@ pub fn from_hex(word: u64) -> u32? {
   if to_hex(number) == word { number } else { none }
 }
 
+pub proof fn hex_reads_back(number: u32) { claim from_hex(to_hex(number)) == number by bits }
+
 // Returns five bytes that each hold seven bits of the number and have their top bit set. The lowest
 // seven bits are in the word's lowest byte.
 pub fn to_septets(number: u32) -> u64 {
+  claim result.le_bytes() == format.septets(number) + [0, 0, 0]
+  claim are_septets(result)
+
   bits = u64(number)
   0x80_8080_8080
     | (bits & 0x7f)

@@ -9,8 +9,11 @@
 // A check is spelled so that it can't hold a start marker. If it could, a frame that had lost its
 // last byte would now and then be completed by the next message's marker, and swallow that message.
 
+part proofs/frame
+
 import crc
 import ./digits
+import ./format { frame_of, is_first_frame, is_sendable }
 import ./message { Correction, Message, Offset, Position }
 
 pub const max_frame_size = 1024
@@ -40,6 +43,8 @@ Unencodable is Shown {
 }
 
 pub fn encode(message: Message) -> List<u8> fails Unencodable {
+  claim if is_sendable(message) { succeeds and result == frame_of(message) } else { fails }
+
   var frame = List<u8>()
   match message.body {
     :sentence(text) => {
@@ -78,6 +83,8 @@ pub fn encode(message: Message) -> List<u8> fails Unencodable {
 }
 
 fn put_binary_check(edit frame: List<u8>) {
+  claim frame == old frame + format.septets(crc.crc32c_of(0, old frame))
+
   check = digits.to_septets(crc.crc32c(0, frame)).le_bytes()
   frame.extend(check[..binary_check_size])
 }
@@ -94,6 +101,9 @@ pub fn examine(bytes: [u8]) -> Verdict {
   claim if result is :undecided(needed) { bytes.size < needed }
   claim if bytes.size > 0 and not start_markers.has(bytes[0]) { result is :false_start }
 
+  // It accepts nothing but a message's own frame. proofs/frame.stet shows that it accepts them all.
+  claim if result is :whole(message, size) { is_first_frame(bytes, message, size) }
+
   marker = bytes.first() else return :undecided(1)
   match marker {
     '$' => examine_sentence(bytes)
@@ -104,6 +114,10 @@ pub fn examine(bytes: [u8]) -> Verdict {
 }
 
 fn examine_sentence(bytes: [u8]) -> Verdict {
+  claim if bytes.first() == '$' and result is :whole(message, size) {
+    is_first_frame(bytes, message, size)
+  }
+
   if bytes.size < text_start { return :undecided(text_start) }
   if bytes[text_start - 1] != ',' { return :false_start }
   tick = digits.from_hex(bytes.load_be64(1)) else return :false_start
@@ -122,6 +136,10 @@ fn examine_sentence(bytes: [u8]) -> Verdict {
 }
 
 fn examine_position(bytes: [u8]) -> Verdict {
+  claim if bytes.first() == '#' and result is :whole(message, size) {
+    is_first_frame(bytes, message, size)
+  }
+
   frame = bytes.slice(0, position_frame_size) else return :undecided(position_frame_size)
   if not passes_binary_check(frame) { return :false_start }
 
@@ -135,6 +153,10 @@ fn examine_position(bytes: [u8]) -> Verdict {
 }
 
 fn examine_correction(bytes: [u8]) -> Verdict {
+  claim if bytes.first() == '%' and result is :whole(message, size) {
+    is_first_frame(bytes, message, size)
+  }
+
   data_size = bytes.le16(1) else return :undecided(3)
   if data_size > max_station_data_size { return :false_start }
   data_end = station_data_start + Int(data_size)
@@ -149,6 +171,8 @@ fn examine_correction(bytes: [u8]) -> Verdict {
 
 fn passes_binary_check(frame: [u8]) -> Bool {
   require frame.size >= 8
+  claim result
+    == (frame[frame.size - 5..] == format.septets(crc.crc32c_of(0, frame[..frame.size - 5])))
 
   stated = frame.load_le64(frame.size - 8) >> (8 * (8 - binary_check_size))
 

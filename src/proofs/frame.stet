@@ -1,0 +1,45 @@
+// Lemmas about the frame reader.
+
+part of frame
+
+// Every intact frame is accepted, whatever follows it.
+pub proof fn intact_frames_are_accepted(bytes: [u8], message: Message) {
+  require format.begins_with(bytes, message)
+
+  claim examine(bytes) is :whole(found, size)
+    and found == message
+    and size == frame_of(message).size
+
+  if message.body is :sentence(text) { intact_sentences_are_accepted(bytes, message, text) }
+  cases message.body
+}
+
+proof fn intact_sentences_are_accepted(bytes: [u8], message: Message, text: Str) {
+  require format.begins_with(bytes, message), message.body == :sentence(text)
+
+  claim examine(bytes) is :whole(found, size)
+    and found == message
+    and size == frame_of(message).size
+
+  star = 10 + text.size
+  checked = format.checked_bytes(message)
+  check = crc.crc32c_of(0, checked)
+  prove frame_of(message).size == star + 11
+  prove bytes[..star + 1] == checked
+  prove bytes[0] == '$' and bytes[9] == ',' and bytes[star] == '*'
+  prove bytes[star + 9] == '\r' and bytes[star + 10] == '\n'
+  prove bytes[1..9] == format.hex(message.tick)
+  prove bytes[star + 1..star + 9] == format.hex(check)
+  hex_is_loaded(bytes, 1, message.tick)
+  hex_is_loaded(bytes, star + 1, check)
+  digits.hex_reads_back(message.tick)
+  prove bytes[10..star] == text.bytes
+  prove every i in 10..star { text_characters.has(bytes[i]) }
+  prove bytes[text_start..].first_items(max_text_size).span(text_characters) == text.bytes
+}
+
+proof fn hex_is_loaded(bytes: [u8], at: Int, number: u32) {
+  require 0 <= at, at + 8 <= bytes.size, bytes[at..at + 8] == format.hex(number)
+
+  claim bytes.load_be64(at) == digits.to_hex(number)
+}
