@@ -5,7 +5,8 @@ import ./src/format
 import ./src/frame { encode, examine }
 import ./src/grouper { Grouper, holds }
 import ./src/message { Message, Tick }
-import ./wiresort { Sorter }
+import ./src/reading { messages_in, undecided_end }
+import ./wiresort { Scanner, Sorter }
 
 // Returns the fixes that come of any messages, in any order. A none stands for a flush.
 pub fn group_all(inputs: [Message?]) -> List<Fix> {
@@ -51,6 +52,50 @@ spec fn was_sent(inputs: [Message?], tick: Tick, part: Part) -> Bool {
     input is some(message) and message.tick == tick and part_in(message) == part
   }
 }
+
+// A scanner's `delivered` is just what its callback has been given, once each and in order.
+pub fn push_calls_back(edit scanner: Scanner, chunk: [u8]) -> ProofOnly<List<Message>> {
+  claim result == scanner.delivered
+
+  var given = scanner.delivered
+  scanner.push(chunk, message => note(edit given, message))
+  given
+}
+
+pub fn flush_calls_back(edit scanner: Scanner) -> ProofOnly<List<Message>> {
+  claim result == scanner.delivered
+
+  var given = scanner.delivered
+  scanner.flush(message => note(edit given, message))
+  given
+}
+
+// Scans a stream that's cut into chunks in any way, with a scanner that's new or has been flushed.
+pub fn scan_all(edit scanner: Scanner, chunks: [[u8]]) {
+  require scanner.held_bytes == 0
+
+  // It delivers the messages of the whole stream, so the cuts make no difference.
+  claim scanner.delivered == old scanner.delivered + messages_in(joined(chunks), :has_ended)
+
+  for done, chunk in chunks {
+    invariant scanner.delivered
+      == old scanner.delivered + messages_in(joined(chunks[..done]), :may_continue)
+    invariant scanner.held() == undecided_end(joined(chunks[..done]))
+
+    scanner.push(chunk, _ => {})
+    prove joined(chunks[..done + 1]) == joined(chunks[..done]) + chunk
+    proof reading.reading_resumes(joined(chunks[..done]), chunk, :may_continue)
+  }
+
+  scanner.flush(_ => {})
+  proof reading.reading_resumes(joined(chunks), [], :has_ended)
+}
+
+fn note(edit given: ProofOnly<List<Message>>, message: Message) {
+  given = proof_only(given + [message])
+}
+
+spec fn joined(chunks: [[u8]]) -> [u8] { chunks.flat_map(chunk => chunk) }
 
 // Sorts a stream that's cut into chunks in any way.
 pub fn sort_all(chunks: [[u8]]) -> Sorter {

@@ -100,6 +100,8 @@ pub fn examine(bytes: [u8]) -> Verdict {
   claim if result is :whole(_, size) { size <= bytes.size }
   claim if result is :undecided(needed) { bytes.size < needed }
   claim if bytes.size > 0 and not start_markers.has(bytes[0]) { result is :false_start }
+  claim never panics
+  claim terminates
 
   // It accepts nothing but a message's own frame. proofs/frame.stet shows that it accepts them all.
   claim if result is :whole(message, size) { is_first_frame(bytes, message, size) }

@@ -4,8 +4,10 @@
 // at the very next byte, so any message that began inside it is still found. Chunks are scanned
 // where they lie. The window is only for candidates that cross from one chunk to the next.
 
+import ./format
 import ./frame { FrameSize, max_frame_size, start_markers }
 import ./message { Message }
+import ./reading { Stream, is_noise, messages_in, undecided_end, verdict_on }
 
 // There's room for an undecided candidate, and for enough of the next chunk to decide every
 // candidate that begins inside it.
@@ -23,6 +25,12 @@ pub data Counts {
 
 pub spec fn Counts.total_bytes(self) -> Int { @message_bytes + @noise_bytes }
 
+// Whether just these messages and their bytes have been counted as messages.
+pub spec fn Counts.describes(self, delivered: [Message]) -> Bool {
+  @messages == delivered.size
+    and @message_bytes == delivered.sum(each => format.frame_of(each).size)
+}
+
 pub type Scanner {
   window: [u8; window_size],
   // The window begins with this many bytes that aren't counted yet, from an undecided candidate on.
@@ -30,7 +38,13 @@ pub type Scanner {
   // That candidate stays undecided until it has at least this many.
   needed_bytes: FrameSize,
   pub readonly counts: Counts,
+  // All that `deliver` has been given. It's only for claims, and proved.stet ties it to real calls.
+  pub readonly delivered: ProofOnly<List<Message>> = proof_only([]),
 }
+  claim @counts.describes(@delivered)
+  claim @held_bytes == 0 or verdict_on(@window[..@held_bytes]) == :undecided(@needed_bytes)
+
+pub spec fn Scanner.held(self) -> [u8] { @window[..@held_bytes] }
 
 pub fn Scanner.new() -> Scanner {
   Scanner { window: [0; window_size], held_bytes: 0, needed_bytes: 1, counts: Counts {} }
@@ -42,30 +56,48 @@ pub fn Scanner.push(edit self, chunk: [u8], deliver: fn(Message)) {
   claim @counts.total_bytes() + @held_bytes
     == (old @counts).total_bytes() + old @held_bytes + chunk.size
 
+  // It delivers what's in the held bytes and the chunk together, and holds just what's undecided.
+  claim @delivered == old @delivered + messages_in((old self).held() + chunk, :may_continue)
+  claim @held() == undecided_end((old self).held() + chunk)
+
+  spec held = @held()
   var resume_at: Size = 0
   if @held_bytes > 0 {
     joined = chunk.first_items(max_frame_size)
     filled = @held_bytes + joined.size
     @window[@held_bytes..filled].copy_from(joined)
+    prove @window[..filled] == held + joined
     if filled < @needed_bytes {
+      prove joined == chunk
+      proof reading.verdict_stands(held, chunk)
       @held_bytes = filled
       return
     }
 
-    (decided, needed) = scan(@window[..filled], :may_continue, edit @counts, deliver)
+    (decided, needed) =
+      scan(@window[..filled], :may_continue, edit @counts, edit @delivered, deliver)
     if joined.size == chunk.size {
+      prove joined == chunk
       if decided > 0 { @window.copy_items(decided, 0, filled - decided) }
+      prove @window[..filled - decided] == (held + chunk)[decided..]
       @held_bytes = filled - decided
       @needed_bytes = needed
       return
     }
 
     resume_at = decided - @held_bytes
+    proof reading.reading_resumes(held + joined, chunk[joined.size..], :may_continue)
+    prove held + joined + chunk[joined.size..] == held + chunk
+    prove undecided_end(held + joined) + chunk[joined.size..] == chunk[resume_at..]
   }
 
   rest = chunk[resume_at..]
-  (decided, needed) = scan(rest, :may_continue, edit @counts, deliver)
+  prove old @delivered + messages_in(held + chunk, :may_continue)
+    == @delivered + messages_in(rest, :may_continue)
+  prove undecided_end(held + chunk) == undecided_end(rest)
+  (decided, needed) = scan(rest, :may_continue, edit @counts, edit @delivered, deliver)
   @window[..rest.size - decided].copy_from(rest[decided..])
+  prove @window[..rest.size - decided] == rest[decided..]
   @held_bytes = rest.size - decided
   @needed_bytes = needed
 }
@@ -75,12 +107,11 @@ pub fn Scanner.push(edit self, chunk: [u8], deliver: fn(Message)) {
 // afterward.
 pub fn Scanner.flush(edit self, deliver: fn(Message)) {
   claim @counts.total_bytes() == (old @counts).total_bytes() + old @held_bytes and @held_bytes == 0
+  claim @delivered == old @delivered + messages_in((old self).held(), :has_ended)
 
-  _ = scan(@window[..@held_bytes], :has_ended, edit @counts, deliver)
+  _ = scan(@window[..@held_bytes], :has_ended, edit @counts, edit @delivered, deliver)
   @held_bytes = 0
 }
-
-type Stream = may_continue | has_ended
 
 // Counts bytes and delivers messages, up to the first candidate that has to wait for more of the
 // stream. Returns how many bytes it counted, and how many it needs from there to get any further.
@@ -88,17 +119,28 @@ fn scan(
   bytes: [u8],
   stream: Stream,
   edit counts: Counts,
+  edit delivered: ProofOnly<List<Message>>,
   deliver: fn(Message),
 ) -> (Size, FrameSize) {
   claim result.0 <= bytes.size < result.0 + result.1
   claim if stream is :has_ended { result.0 == bytes.size }
   claim counts.total_bytes() == (old counts).total_bytes() + result.0
+  claim delivered == old delivered + messages_in(bytes, stream)
+  claim if (old counts).describes(old delivered) { counts.describes(delivered) }
+  claim if stream is :may_continue { bytes[result.0..] == undecided_end(bytes) }
+  claim result.0 == bytes.size or verdict_on(bytes[result.0..]) == :undecided(result.1)
 
   var at: Size = 0, needed: FrameSize = 1
   while at < bytes.size {
     decreases bytes.size - at
+    invariant old delivered + messages_in(bytes, stream)
+      == delivered + messages_in(bytes[at..], stream)
+    invariant if (old counts).describes(old delivered) { counts.describes(delivered) }
+    invariant if stream is :may_continue { undecided_end(bytes) == undecided_end(bytes[at..]) }
 
     found = search(bytes[at..], stream)
+    proof reading.noise_is_passed_over(bytes[at..], found.noise_size, stream)
+    prove bytes[at..][found.noise_size..] == bytes[at + found.noise_size..]
     counts.noise_bytes = plus(counts.noise_bytes, found.noise_size)
     counts.false_starts = plus(counts.false_starts, found.false_starts)
     at += found.noise_size
@@ -110,8 +152,10 @@ fn scan(
       :message(message, size) => {
         counts.messages += 1
         counts.message_bytes = plus(counts.message_bytes, size)
+        prove bytes[at..][size..] == bytes[at + size..]
         at += size
         deliver(message)
+        delivered = proof_only(delivered + [message])
       }
     }
   }
@@ -141,12 +185,12 @@ inline fn search(bytes: [u8], stream: Stream) -> Found {
   }
 
   // No byte becomes noise if a message begins at it, or if one still might.
-  claim every start in 0..result.noise_size { is_noise(frame.examine(bytes[start..]), stream) }
+  claim every start in 0..result.noise_size { is_noise(verdict_on(bytes[start..]), stream) }
 
   // It stops only at a real message, or at a candidate that really is undecided.
   claim match result.next {
-    :message(message, size) => frame.examine(bytes[result.noise_size..]) == :whole(message, size)
-    :waiting_for(needed) => frame.examine(bytes[result.noise_size..]) == :undecided(needed)
+    :message(message, size) => verdict_on(bytes[result.noise_size..]) == :whole(message, size)
+    :waiting_for(needed) => verdict_on(bytes[result.noise_size..]) == :undecided(needed)
   }
 
   var at: Size = 0, false_starts: Size = 0
@@ -175,8 +219,4 @@ inline fn search(bytes: [u8], stream: Stream) -> Found {
   }
 
   Found { noise_size: at, false_starts, next: :waiting_for(1) }
-}
-
-spec fn is_noise(verdict: frame.Verdict, stream: Stream) -> Bool {
-  verdict is :false_start or (verdict is :undecided(_) and stream is :has_ended)
 }

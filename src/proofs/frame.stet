@@ -43,3 +43,11 @@ proof fn hex_is_loaded(bytes: [u8], at: Int, number: u32) {
 
   claim bytes.load_be64(at) == digits.to_hex(number)
 }
+
+// Later bytes only change a verdict that was waiting for them.
+pub proof fn verdicts_are_final(bytes: [u8], arrived: Size) {
+  require arrived <= bytes.size
+
+  claim examine(bytes[..arrived]) == examine(bytes)
+    or (examine(bytes[..arrived]) is :undecided(needed) and bytes.size >= needed)
+}
