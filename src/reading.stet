@@ -1,7 +1,7 @@
 // What a stream says, for claims to use. It's read whole, with no chunks and no window, and every
 // byte that's outside a message is tried as a start. None of this is compiled.
 
-import ./format { is_first_frame }
+import ./format { begins_with, frame_of, is_first_frame }
 import ./frame { Verdict, examine }
 import ./message { Message }
 
@@ -93,4 +93,80 @@ pub proof fn noise_is_passed_over(wire: [u8], size: Int, stream: Stream) {
 
 pub spec fn is_noise(verdict: Verdict, stream: Stream) -> Bool {
   verdict is :false_start or (verdict is :undecided(_) and stream is :has_ended)
+}
+
+// An intact message is found, in its place, whatever comes before or after it. The one exception is
+// a message that begins inside another intact frame, which makes it that frame's data.
+pub proof fn no_intact_message_is_lost(wire: [u8], at: Int, message: Message) {
+  require 0 <= at <= wire.size, begins_with(wire[at..], message), not is_inside_a_frame(wire, at)
+  decreases at
+
+  claim messages_in(wire, :has_ended)
+    == messages_in(wire[..at], :has_ended)
+      + [message]
+      + messages_in(wire[at + frame_of(message).size..], :has_ended)
+
+  if at == 0 {
+    intact_frames_are_whole(wire, message)
+    return
+  }
+
+  step = if verdict_on(wire) is :whole(_, size) { size } else { 1 }
+  if verdict_on(wire) is :whole(first, size) {
+    prove begins_with(wire[0..], first)
+    prove size <= at
+    intact_frames_are_whole(wire[..at], first)
+  } else {
+    verdict_stands(wire[..at], wire[at..])
+    prove wire[..at] + wire[at..] == wire
+    prove verdict_on(wire[..at]) is not :whole(_, _)
+  }
+
+  prove every start in 0..at - step { wire[step..][start..] == wire[step + start..] }
+  prove wire[step..][at - step..] == wire[at..]
+  no_intact_message_is_lost(wire[step..], at - step, message)
+  prove wire[step..][..at - step] == wire[..at][step..]
+  prove wire[step..][at - step + frame_of(message).size..] == wire[at + frame_of(message).size..]
+}
+
+// Whether an intact frame begins before this byte, and runs on over it.
+pub spec fn is_inside_a_frame(wire: [u8], at: Int) -> Bool {
+  any start in 0..min(at, wire.size) {
+    any outer: Message {
+      begins_with(wire[start..], outer) and start + frame_of(outer).size > at
+    }
+  }
+}
+
+proof fn intact_frames_are_whole(wire: [u8], message: Message) {
+  require begins_with(wire, message)
+
+  claim verdict_on(wire) is :whole(found, size)
+    and found == message
+    and size == frame_of(message).size
+
+  unfold verdict_on(wire)
+  prove frame_of(message).size <= 1024
+  frame.intact_frames_are_accepted(wire[..min(wire.size, 1024)], message)
+}
+
+// Nothing is invented, damaged, repeated or reordered.
+pub proof fn only_intact_messages_are_found(wire: [u8], stream: Stream) {
+  decreases wire.size
+
+  claim lie_in_order(messages_in(wire, stream), wire)
+
+  if wire.size == 0 { return }
+  step = if verdict_on(wire) is :whole(_, size) { size } else { 1 }
+  only_intact_messages_are_found(wire[step..], stream)
+}
+
+// Whether the wire is these messages' frames, in this order, with any other bytes around them.
+pub spec fn lie_in_order(messages: [Message], wire: [u8]) -> Bool {
+  decreases wire.size
+
+  first = messages.first() else return true
+  if wire.size == 0 { return false }
+  (begins_with(wire, first) and lie_in_order(messages[1..], wire[frame_of(first).size..]))
+    or lie_in_order(messages, wire[1..])
 }
