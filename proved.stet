@@ -1,6 +1,6 @@
 // Laws about whole streams. This file is only here for its proofs, and users can't import it.
 
-import ./src/fix { Fix, Part, part_in }
+import ./src/fix { Fix, Part, carries }
 import ./src/format
 import ./src/frame { encode, examine }
 import ./src/grouper { Grouper, holds }
@@ -49,7 +49,7 @@ spec fn has_part(fix: Fix, part: Part) -> Bool {
 
 spec fn was_sent(inputs: [Message?], tick: Tick, part: Part) -> Bool {
   any input in inputs {
-    input is some(message) and message.tick == tick and part_in(message) == part
+    input is some(message) and message.tick == tick and carries(message, part)
   }
 }
 

@@ -25,6 +25,8 @@ pub type Part = measured(Position) | offset(Offset) | quality(Quality)
 
 // Returns none for a sentence that isn't a well-formed SAT.
 pub fn part_in(message: Message) -> Part? {
+  claim every part: Part { (result == part) == carries(message, part) }
+
   match message.body {
     :position(position) => :measured(position)
     :correction(correction) => :offset(correction.offset)
@@ -33,11 +35,36 @@ pub fn part_in(message: Message) -> Part? {
 }
 
 fn parse_quality(text: Str) -> Quality? {
+  claim every quality: Quality { (result == quality) == states(text.bytes, quality) }
+
   (satellites, accuracy) = (try text.strip_prefix("SAT,")).cut(',')
   Quality {
     satellites: try u8.of(try satellites.parse_digits(10)),
     accuracy_cm: try u16.of(try (try accuracy).parse_digits(10)),
   }
+}
+
+// Whether the message says this. It's what claims hold `part_in` to, so it mustn't call that.
+pub spec fn carries(message: Message, part: Part) -> Bool {
+  match part {
+    :measured(measured) => message.body is :position(position) and position == measured
+    :offset(offset) => message.body is :correction(correction) and correction.offset == offset
+    :quality(quality) => message.body is :sentence(text) and states(text.bytes, quality)
+  }
+}
+
+spec fn states(text: [u8], quality: Quality) -> Bool {
+  text.starts_with("SAT,") and any comma in 4..text.size {
+    text[comma] == ','
+      and spells(text[4..comma], quality.satellites)
+      and spells(text[comma + 1..], quality.accuracy_cm)
+  }
+}
+
+spec fn spells(digits: [u8], number: Int) -> Bool {
+  digits.size > 0
+    and (every c in digits { '0' <= c <= '9' })
+    and value_of_digits(digits, 10) == number
 }
 
 pub spec fn Fix.is_before(self, run: Int, tick: Tick) -> Bool {
