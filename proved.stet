@@ -1,57 +1,10 @@
 // Laws about whole streams. This file is only here for its proofs, and users can't import it.
 
-import ./src/fix { Fix, Part, carries }
 import ./src/format
 import ./src/frame { encode, examine }
-import ./src/grouper { Grouper, holds }
-import ./src/message { Message, Tick }
+import ./src/message { Message }
 import ./src/reading { messages_in, undecided_end }
 import ./wiresort { Scanner, Sorter }
-
-// Returns the fixes that come of any messages, in any order. A none stands for a flush.
-pub fn group_all(inputs: [Message?]) -> List<Fix> {
-  // A fix never combines messages stamped with different ticks.
-  claim every fix in result {
-    every part: Part {
-      if has_part(fix, part) { was_sent(inputs, fix.tick, part) }
-    }
-  }
-
-  // No tick of a run gets a second fix, and fixes never go back in time.
-  claim every later in 0..result.size {
-    every earlier in 0..later {
-      result[earlier].is_before(result[later].run, result[later].tick)
-    }
-  }
-
-  var grouper = Grouper.new(), fixes = List<Fix>()
-  for input in inputs {
-    invariant every part: Part {
-      if holds(grouper, part) { was_sent(inputs, grouper.tick(), part) }
-    }
-
-    invariant every fix in fixes { grouper.has_closed(fix) }
-
-    ready = if input is some(message) { grouper.add(message) } else { grouper.flush() }
-    if ready is some(fix) { fixes.push(fix) }
-  }
-
-  fixes
-}
-
-spec fn has_part(fix: Fix, part: Part) -> Bool {
-  match part {
-    :measured(position) => fix.measured == position
-    :offset(offset) => fix.offset == offset
-    :quality(quality) => fix.quality == quality
-  }
-}
-
-spec fn was_sent(inputs: [Message?], tick: Tick, part: Part) -> Bool {
-  any input in inputs {
-    input is some(message) and message.tick == tick and carries(message, part)
-  }
-}
 
 // A scanner's `delivered` is just what its callback has been given, once each and in order.
 pub fn push_calls_back(edit scanner: Scanner, chunk: [u8]) -> ProofOnly<List<Message>> {

@@ -2,6 +2,7 @@
 
 import ./fix { Fix, Part, Quality, part_in }
 import ./message { Message, Offset, Position, Tick }
+import ./promises
 import ./timeline { Timeline, timeline_of }
 
 // This many late positions in a row, with rising ticks, show that the ticks have started over.
@@ -17,6 +18,10 @@ pub type Grouper {
   pub readonly heard: ProofOnly<List<Message>> = proof_only([]),
   pub readonly fixes: ProofOnly<List<Fix>> = proof_only([]),
 }
+  claim promises.no_fix_mixes_ticks(@heard, @fixes)
+  claim promises.fixes_rise(@fixes)
+  claim promises.no_closed_tick_lacks_a_fix(@heard, @fixes)
+  // The others tie its state to that history.
   claim @newest.agrees_with(timeline_of(@heard))
   claim @late_streak.agrees_with(timeline_of(@heard))
   claim @newest.is_delivered == (any fix in @fixes { timeline_of(@heard).is_stamped_on(fix) })
@@ -81,9 +86,11 @@ pub fn Grouper.add(edit self, message: Message) -> Fix? {
   }
 
   prove @newest.agrees_with(now)
+  prove timeline_of(@heard + [message]) == now
+  proof promises.fixes_stay_unmixed(@heard, @fixes, message, listed(ready))
+  proof promises.closed_ticks_keep_their_fixes(@heard, @fixes, message, listed(ready))
   @heard = proof_only(@heard + [message])
   @fixes = proof_only(@fixes + listed(ready))
-  prove timeline_of(@heard) == now
   ready
 }
 
@@ -96,6 +103,7 @@ pub fn Grouper.flush(edit self) -> Fix? {
   claim if result is some(fix) { timeline_of(@heard).makes(fix) }
 
   ready = @newest.deliver()
+  proof if ready is some(fix) { promises.made_fixes_are_unmixed(@heard, fix) }
   @fixes = proof_only(@fixes + listed(ready))
   ready
 }
@@ -170,20 +178,4 @@ spec fn Group.agrees_with(self, told: Timeline) -> Bool {
 
 spec fn LateStreak.agrees_with(self, told: Timeline) -> Bool {
   @length == told.late_ticks.size < 3 and (@length == 0 or told.late_ticks.last() == @last_tick)
-}
-
-pub spec fn Grouper.tick(self) -> Tick { @newest.tick }
-
-pub spec fn holds(grouper: Grouper, part: Part) -> Bool {
-  match part {
-    :measured(position) => grouper.newest.measured == position
-    :offset(offset) => grouper.newest.offset == offset
-    :quality(quality) => grouper.newest.quality == quality
-  }
-}
-
-// Whether the grouper is done with this fix's tick.
-pub spec fn Grouper.has_closed(self, fix: Fix) -> Bool {
-  fix.is_before(@newest.run, @newest.tick)
-    or (fix.run == @newest.run and fix.tick == @newest.tick and @newest.is_delivered)
 }

@@ -1,0 +1,98 @@
+// What must always be true of the fixes that have come of some messages. Grouper claims all three.
+
+import ./fix { Fix, Part, carries }
+import ./message { Message, Tick }
+import ./timeline { timeline_of }
+
+// Each part of a fix came in a message with that fix's tick.
+pub spec fn no_fix_mixes_ticks(heard: [Message], fixes: [Fix]) -> Bool {
+  every fix in fixes { is_unmixed(heard, fix) }
+}
+
+// No tick of a run gets a second fix, and fixes never go back in time.
+pub spec fn fixes_rise(fixes: [Fix]) -> Bool {
+  every later in 0..fixes.size {
+    every earlier in 0..later {
+      fixes[earlier].is_before(fixes[later].run, fixes[later].tick)
+    }
+  }
+}
+
+// Each position that came in time has had a fix for its tick, unless that tick is still open.
+pub spec fn no_closed_tick_lacks_a_fix(heard: [Message], fixes: [Fix]) -> Bool {
+  now = timeline_of(heard)
+  every at in 0..heard.size {
+    then = timeline_of(heard[..at + 1])
+    if is_position_in_time(heard, at) {
+      (any fix in fixes { then.is_stamped_on(fix) })
+        or (then.run == now.run and then.tick == now.tick and now.measured() is not none)
+    }
+  }
+}
+
+// Whether this message is a position, and is for the newest tick or begins a newer one or a run.
+pub spec fn is_position_in_time(heard: [Message], at: Int) -> Bool {
+  require 0 <= at < heard.size
+
+  heard[at].body is :position(_) and heard[at].tick == timeline_of(heard[..at + 1]).tick
+}
+
+pub spec fn is_unmixed(heard: [Message], fix: Fix) -> Bool {
+  was_sent(heard, fix.tick, :measured(fix.measured))
+    and (if fix.offset is some(offset) { was_sent(heard, fix.tick, :offset(offset)) })
+    and (if fix.quality is some(quality) { was_sent(heard, fix.tick, :quality(quality)) })
+}
+
+spec fn was_sent(heard: [Message], tick: Tick, part: Part) -> Bool {
+  any message in heard { message.tick == tick and carries(message, part) }
+}
+
+// The rest of this file is only for the proofs.
+
+proof fn parts_were_sent(heard: [Message]) {
+  claim every part in timeline_of(heard).parts { was_sent(heard, timeline_of(heard).tick, part) }
+
+  if heard.size > 0 { parts_were_sent(heard[..heard.size - 1]) }
+}
+
+pub proof fn made_fixes_are_unmixed(heard: [Message], fix: Fix) {
+  claim if timeline_of(heard).makes(fix) { is_unmixed(heard, fix) }
+
+  parts_were_sent(heard)
+}
+
+pub proof fn fixes_stay_unmixed(heard: [Message], fixes: [Fix], message: Message, ready: [Fix]) {
+  require no_fix_mixes_ticks(heard, fixes)
+  require every fix in ready {
+    timeline_of(heard).makes(fix) or timeline_of(heard + [message]).makes(fix)
+  }
+
+  claim no_fix_mixes_ticks(heard + [message], fixes + ready)
+
+  prove every fix in ready { is_unmixed(heard + [message], fix) } by {
+    made_fixes_are_unmixed(heard, fix)
+    made_fixes_are_unmixed(heard + [message], fix)
+  }
+}
+
+pub proof fn closed_ticks_keep_their_fixes(
+  heard: [Message],
+  fixes: [Fix],
+  message: Message,
+  ready: [Fix],
+) {
+  spec was = timeline_of(heard)
+
+  require no_closed_tick_lacks_a_fix(heard, fixes)
+  require if was.followed_by(message).tick != was.tick and was.measured() is not none {
+    any fix in fixes + ready { was.is_stamped_on(fix) }
+  }
+
+  claim no_closed_tick_lacks_a_fix(heard + [message], fixes + ready)
+
+  longer = heard + [message]
+  prove longer[..heard.size] == heard and longer[..heard.size + 1] == longer
+  prove timeline_of(longer) == was.followed_by(message)
+  prove every at in 0..heard.size { longer[..at + 1] == heard[..at + 1] }
+  timeline.first_parts_stay(was, message)
+}
