@@ -3,8 +3,10 @@
 import ./src/format
 import ./src/frame { encode, examine }
 import ./src/message { Message }
+import ./src/promises
 import ./src/reading { messages_in, undecided_end }
-import ./wiresort { Scanner, Sorter }
+import ./src/timeline { timeline_of }
+import ./wiresort { Event, Fix, Scanner, Sorter }
 
 // A scanner's `delivered` is just what its callback has been given, once each and in order.
 pub fn push_calls_back(edit scanner: Scanner, chunk: [u8]) -> ProofOnly<List<Message>> {
@@ -50,24 +52,93 @@ fn note(edit given: ProofOnly<List<Message>>, message: Message) {
 
 spec fn joined(chunks: [[u8]]) -> [u8] { chunks.flat_map(chunk => chunk) }
 
+// All that a sorter's callback has been given.
+pub data Reported {
+  messages: ProofOnly<List<Message>> = proof_only([]),
+  fixes: ProofOnly<List<Fix>> = proof_only([]),
+}
+
+fn Reported.note(edit self, event: Event) {
+  match event {
+    :message(message) => @messages = proof_only(@messages + [message])
+    :fix(fix) => @fixes = proof_only(@fixes + [fix])
+  }
+}
+
+// Whether each message that was found has been reported and grouped, and each fix reported.
+spec fn Reported.is_all_of(self, sorter: Sorter) -> Bool {
+  @messages == sorter.scanner.delivered
+    and @messages == sorter.grouper.heard
+    and @fixes == sorter.grouper.fixes
+}
+
+// A sorter keeps that true at every push and flush. It's spelled out, so that the prover sees what
+// the scanner's loop has to keep equal.
+pub fn push_reports(edit sorter: Sorter, chunk: [u8], edit reported: Reported) {
+  proved require reported.is_all_of(sorter)
+  claim reported.messages == sorter.scanner.delivered
+  claim sorter.grouper.heard == sorter.scanner.delivered
+  claim reported.fixes == sorter.grouper.fixes
+
+  sorter.push(chunk, event => reported.note(event))
+}
+
+pub fn flush_reports(edit sorter: Sorter, edit reported: Reported) {
+  proved require reported.is_all_of(sorter)
+  claim reported.messages == sorter.scanner.delivered
+  claim sorter.grouper.heard == sorter.scanner.delivered
+  claim reported.fixes == sorter.grouper.fixes
+
+  sorter.flush(event => reported.note(event))
+}
+
 // Sorts a stream that's cut into chunks in any way.
-pub fn sort_all(chunks: [[u8]]) -> Sorter {
-  // Every byte is counted once, as part of a message or as noise.
-  claim result.counts().message_bytes + result.counts().noise_bytes
-    == chunks.sum(chunk => chunk.size)
+pub fn sort_all(chunks: [[u8]]) -> (Sorter, Reported) {
+  spec counts = result.0.counts()
+  spec messages = result.1.messages
+  spec fixes = result.1.fixes
+
+  // The messages are those of the whole stream, so the cuts make no difference.
+  claim messages == messages_in(joined(chunks), :has_ended)
+
+  // Every byte is counted once, as part of a message that was reported or as noise.
+  claim counts.message_bytes + counts.noise_bytes == chunks.sum(chunk => chunk.size)
+  claim counts.describes(messages)
+
+  claim promises.no_fix_mixes_ticks(messages, fixes) and promises.fixes_rise(fixes)
+
+  // Each position that came in time has a fix for its tick.
+  claim promises.no_tick_lacks_a_fix(messages, fixes)
+
+  // So has any whose tick is no lower than those before it, whatever the rule for restarts is.
+  claim every at, message in messages {
+    if message.body is :position(_)
+        and every earlier in messages[..at] { earlier.tick <= message.tick } {
+      any fix in fixes { fix.tick == message.tick }
+    }
+  }
+
   claim never allocates
   claim terminates
 
-  var sorter = Sorter.new()
+  var sorter = Sorter.new(), reported = Reported {}
   for done, chunk in chunks {
+    invariant reported.is_all_of(sorter)
+    invariant sorter.scanner.delivered == messages_in(joined(chunks[..done]), :may_continue)
+    invariant sorter.scanner.held() == undecided_end(joined(chunks[..done]))
     invariant sorter.counts().total_bytes() + sorter.held_bytes()
       == chunks[..done].sum(each => each.size)
 
-    sorter.push(chunk, _ => {})
+    push_reports(edit sorter, chunk, edit reported)
+    prove joined(chunks[..done + 1]) == joined(chunks[..done]) + chunk
+    proof reading.reading_resumes(joined(chunks[..done]), chunk, :may_continue)
   }
 
-  sorter.flush(_ => {})
-  sorter
+  flush_reports(edit sorter, edit reported)
+  proof reading.reading_resumes(joined(chunks), [], :has_ended)
+  prove promises.no_tick_lacks_a_fix(reported.messages, reported.fixes)
+  proof promises.ticks_that_never_went_back_are_in_time(reported.messages)
+  (sorter, reported)
 }
 
 // A candidate is decided by its first 1,024 bytes at the latest, and no later byte changes a

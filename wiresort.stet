@@ -12,6 +12,7 @@ import ./src/fix
 import ./src/frame
 import ./src/grouper
 import ./src/message
+import ./src/promises
 import ./src/scanner
 
 pub type Tick = message.Tick
@@ -30,7 +31,8 @@ pub type Quality = fix.Quality
 // A fix comes just after the message that completed its tick or began a later one.
 pub type Event = message(Message) | fix(Fix)
 
-pub type Sorter { scanner: Scanner, grouper: Grouper }
+// The laws in proved.stet read these fields.
+pub type Sorter { internal readonly scanner: Scanner, internal readonly grouper: Grouper }
 
 pub fn Sorter.new() -> Sorter { Sorter { scanner: Scanner.new(), grouper: Grouper.new() } }
 
@@ -42,11 +44,15 @@ pub fn Sorter.push(edit self, chunk: [u8], report: fn(Event)) {
 // Reports all that's being held back. Call it when the stream ends or the wire falls quiet, and not
 // after every read, since a message that has only partly arrived becomes noise.
 pub fn Sorter.flush(edit self, report: fn(Event)) {
+  claim promises.no_tick_lacks_a_fix(@grouper.heard, @grouper.fixes)
+
   @scanner.flush(found => report_with_fix(found, edit @grouper, report))
   if @grouper.flush() is some(last) { report(:fix(last)) }
 }
 
 fn report_with_fix(found: Message, edit groups: Grouper, report: fn(Event)) {
+  claim groups.heard == old groups.heard + [found]
+
   report(:message(found))
   if groups.add(found) is some(ready) { report(:fix(ready)) }
 }

@@ -1,4 +1,5 @@
-// What must always be true of the fixes that have come of some messages. Grouper claims all three.
+// What must always be true of the fixes that have come of some messages. Grouper claims the first
+// three, and sort_all in proved.stet claims them of what a Sorter reports.
 
 import ./fix { Fix, Part, carries }
 import ./message { Message, Tick }
@@ -45,6 +46,15 @@ pub spec fn is_unmixed(heard: [Message], fix: Fix) -> Bool {
 
 spec fn was_sent(heard: [Message], tick: Tick, part: Part) -> Bool {
   any message in heard { message.tick == tick and carries(message, part) }
+}
+
+// Each position that came in time has had a fix for its tick.
+pub spec fn no_tick_lacks_a_fix(heard: [Message], fixes: [Fix]) -> Bool {
+  every at in 0..heard.size {
+    if is_position_in_time(heard, at) {
+      any fix in fixes { timeline_of(heard[..at + 1]).is_stamped_on(fix) }
+    }
+  }
 }
 
 // The rest of this file is only for the proofs.
@@ -95,4 +105,22 @@ pub proof fn closed_ticks_keep_their_fixes(
   prove timeline_of(longer) == was.followed_by(message)
   prove every at in 0..heard.size { longer[..at + 1] == heard[..at + 1] }
   timeline.first_parts_stay(was, message)
+}
+
+pub proof fn ticks_that_never_went_back_are_in_time(heard: [Message]) {
+  claim every at, message in heard {
+    if every earlier in heard[..at] { earlier.tick <= message.tick } {
+      timeline_of(heard[..at + 1]).tick == message.tick
+    }
+  } by {
+    newest_tick_was_heard(heard[..at])
+    prove heard[..at + 1][..at] == heard[..at]
+  }
+}
+
+proof fn newest_tick_was_heard(heard: [Message]) {
+  claim timeline_of(heard).tick == 0
+    or any message in heard { message.tick == timeline_of(heard).tick }
+
+  if heard.size > 0 { newest_tick_was_heard(heard[..heard.size - 1]) }
 }
