@@ -19,5 +19,7 @@
 - If a tick has two messages of one kind, its fix uses the first.
 - Any message with a later tick closes the tick before it. A position, correction or SAT sentence for a closed tick is counted as late.
 - A restart, or a tick count that wraps, costs the fixes of its first two ticks. The third's lacks whatever came before its position.
+- A restart from tick 2 or earlier can't be seen. The run goes on, and fixes resume once the ticks pass the old ones.
+- A row of rising late positions isn't broken by a flush, a repeated position, or a correction or sentence for an earlier tick. Any message for the newest tick or a later one breaks it.
 - A flush leaves a tick open if it has no position yet.
 - A SAT sentence that's malformed, or has over 255 satellites or 65,535 cm, adds nothing to a fix.

@@ -1,5 +1,6 @@
 import random
-import ./src/samples { correction, position, sentence }
+import ./src/plain_grouper
+import ./src/samples { correction, erratic_inputs, position, sentence }
 
 fn label(event: Event) -> Text {
   match event {
@@ -62,4 +63,48 @@ test "each fix has exactly the parts of its own tick that were sent intact" (see
 
   sorter.flush(event => if event is :fix(ready) { fixes.push(ready) })
   expect fixes == expected
+}
+
+// An event that can be kept, with its message as a frame.
+type Kept = frame(List<u8>) | fix(Fix)
+
+fn kept(event: Event) -> Kept {
+  match event {
+    :message(found) => :frame(encode(found) catch _ { panic("a reported message has a frame") })
+    :fix(ready) => :fix(ready)
+  }
+}
+
+test "each fix follows the message or flush that it's due at, whatever ticks do" (seed: u64) {
+  var rng = random.new(seed)
+
+  // Some messages are cut short, and can hold up those after them until the next flush.
+  var wires: List<List<u8>> = [[]], arrived = List<Message?>()
+  for input in erratic_inputs(edit rng) {
+    if input is some(outgoing) {
+      if send(outgoing, edit wires[wires.size - 1], edit rng) { arrived.push(outgoing) }
+    } else {
+      wires.push([])
+      arrived.push(none)
+    }
+  }
+
+  arrived.push(none)
+  plain = plain_grouper.group(arrived)
+  var expected = List<Kept>()
+  for at, input in arrived {
+    if input is some(found) { expected.push(:frame(encode(found))) }
+    if plain.ready[at] is some(ready) { expected.push(:fix(ready)) }
+  }
+
+  var sorter = Sorter.new(), events = List<Kept>()
+  for wire in wires {
+    for chunk in wire.chunks(1 + rng.below(100)) {
+      sorter.push(chunk, event => events.push(kept(event)))
+    }
+
+    sorter.flush(event => events.push(kept(event)))
+  }
+
+  expect events == expected and sorter.late_messages() == plain.late_messages
 }

@@ -1,4 +1,6 @@
-import ./samples { correction, position, sentence }
+import random
+import ./plain_grouper
+import ./samples { correction, erratic_inputs, position, sentence }
 
 fn fixes_of(messages: [Message]) -> List<Fix> {
   var grouper = Grouper.new()
@@ -63,6 +65,50 @@ test "stragglers aren't a restart" {
   expect stamps_of([10, 7, 8, 11, 9, 10, 12]) == [(0, 10), (0, 11), (0, 12)]
   expect stamps_of([10, 9, 8, 7, 6]) == [(0, 10)]
   expect stamps_of([10, 9, 9, 9, 9]) == [(0, 10)]
+}
+
+test "a late streak outlasts flushes and other late messages, but not the newest tick's" {
+  streak: List<Message> = [
+    position(10),
+    position(1),
+    position(2),
+    each(correction(9, []), sentence(0, "LOG")),
+  ]
+  expect fixes_of(streak + [position(3)]).map(fix => fix.run) == [0, 1]
+  expect stamps_of([10, 1, 2, 10, 3]) == [(0, 10)]
+
+  var grouper = Grouper.new()
+  for tick in [u32(10), 1, 2] {
+    _ = grouper.add(position(tick))
+    _ = grouper.flush()
+  }
+
+  _ = grouper.add(position(3))
+  expect grouper.flush()?.run == 1
+}
+
+// There's no room below the old tick for three rising ones.
+test "a restart from one of the first three ticks isn't seen as one" {
+  expect stamps_of([2, 0, 1, 2, 3]) == [(0, 2), (0, 3)]
+}
+
+test "it agrees with the plain grouper, whatever ticks do and whenever it's flushed" (seed: u64) {
+  var rng = random.new(seed), grouper = Grouper.new()
+  inputs = erratic_inputs(edit rng)
+  ready =
+    inputs.map(input => if input is some(message) { grouper.add(message) } else { grouper.flush() })
+  expect plain_grouper.group(inputs)
+    == plain_grouper.Grouping { ready, late_messages: grouper.late_messages }
+}
+
+test "the erratic receiver does restart, and does send complete ticks" {
+  var rng = random.new(1), fixes = List<Fix>()
+  for _ in 0..20 {
+    fixes.extend(plain_grouper.group(erratic_inputs(edit rng)).ready.filter_map(fix => fix))
+  }
+
+  expect fixes.count(fix => fix.run > 0) > 20
+  expect fixes.count(fix => fix.offset is not none and fix.quality is not none) > 20
 }
 
 type Step = next_tick | position(i32) | correction(i16) | good_sky | poor_sky | remark

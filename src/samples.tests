@@ -1,5 +1,6 @@
 // Short ways for tests to make messages.
 
+import random
 import ./message { Correction, Message, Offset, Position, Tick }
 
 pub fn sentence(tick: Tick, text: Str) -> Message { Message { tick, body: :sentence(text) } }
@@ -11,4 +12,30 @@ pub fn position(tick: Tick, east_cm: i32 = 1000) -> Message {
 pub fn correction(tick: Tick, station_data: [u8], east_cm: i16 = -30) -> Message {
   offset = Offset { east_cm, north_cm: 7 }
   Message { tick, body: :correction(Correction { offset, station_data }) }
+}
+
+// What a receiver might say whose ticks repeat, straggle, jump, wrap and start over. A none is a
+// pause, at which its reader flushes.
+pub fn erratic_inputs(edit rng: random.Rng) -> List<Message?> {
+  var inputs = List<Message?>(), now: Tick = 0
+  for _ in 0..rng.below(150) {
+    match rng.below(30) {
+      0..=8 => now +%= 1
+      9 => now -%= u32(rng.below(8))
+      10 => now = [u32(0), 1000, 0xffff_fffe][rng.below(3)]
+      else => {}
+    }
+
+    tick = if rng.chance(0.15) { now -% u32(rng.below(4)) } else { now }
+    inputs.push(match rng.below(10) {
+      0..=3 => position(tick, i32(rng.below(1000)))
+      4 | 5 => correction(tick, "$#%", i16(rng.below(1000)))
+      6 => sentence(tick, "SAT,12,80")
+      7 => sentence(tick, "SAT,4,900")
+      8 => sentence(tick, if rng.chance(0.5) { "LOG,hello" } else { "SAT,256,1" })
+      else => none
+    })
+  }
+
+  inputs
 }
