@@ -163,3 +163,15 @@ pub proof fn reading_undoes_writing(message: Message, bytes: [u8]) {
 pub proof fn writing_undoes_reading(bytes: [u8]) {
   claim if examine(bytes) is :whole(message, size) { encode(message) == bytes[..size] }
 }
+
+// A candidate whose size is known waits for its last byte, and isn't examined again before that. A
+// sentence's size isn't known until its star, so its text is read afresh whenever more of it comes.
+pub proof fn candidates_wait_for_their_last_byte(bytes: [u8], needed: Int) {
+  require examine(bytes) is :undecided(asked) and asked == needed
+
+  claim if bytes.first() == '#' { needed == 20 }
+  claim if bytes.first() == '%' and bytes.le16(1) is some(data_size) { needed == 16 + data_size }
+  claim if bytes.first() == '$' and bytes.size > 10 and bytes[10..].find('*') is some(text_size) {
+    needed == 21 + text_size
+  }
+}

@@ -55,7 +55,7 @@ pub fn encode(message: Message) -> List<u8> fails Unencodable {
       frame.push('$')
       frame.put_be64(digits.to_hex(message.tick))
       frame.extend(",{text}*")
-      frame.put_be64(digits.to_hex(crc.crc32c(0, frame)))
+      frame.put_be64(digits.to_hex(checksum(frame)))
       frame.extend("\r\n")
     }
     :position(position) => {
@@ -85,9 +85,12 @@ pub fn encode(message: Message) -> List<u8> fails Unencodable {
 fn put_binary_check(edit frame: List<u8>) {
   claim frame == old frame + format.septets(crc.crc32c_of(0, old frame))
 
-  check = digits.to_septets(crc.crc32c(0, frame)).le_bytes()
+  check = digits.to_septets(checksum(frame)).le_bytes()
   frame.extend(check[..binary_check_size])
 }
+
+// The claims about work count this function's calls, so every CRC has to go through it.
+inline fn checksum(bytes: [u8]) -> u32 { crc.crc32c(0, bytes) }
 
 pub type FrameSize = Int where 1 <= it <= max_frame_size
 
@@ -102,6 +105,11 @@ pub fn examine(bytes: [u8]) -> Verdict {
   claim if bytes.size > 0 and not start_markers.has(bytes[0]) { result is :false_start }
   claim never panics
   claim terminates
+
+  // It works out one CRC at most, and only to decide a candidate.
+  claim checksum.calls.size <= 1
+  claim if result is :undecided(_) { checksum never called }
+  claim before checksum(data) { data.size < 1024 }
 
   // It accepts nothing but a message's own frame. proofs/frame.stet shows that it accepts them all.
   claim if result is :whole(message, size) { is_first_frame(bytes, message, size) }
@@ -132,7 +140,7 @@ fn examine_sentence(bytes: [u8]) -> Verdict {
   size = star + sentence_ending_size
   if bytes.size < size { return :undecided(size) }
   if bytes[size - 2] != '\r' or bytes[size - 1] != '\n' { return :false_start }
-  check = digits.to_hex(crc.crc32c(0, bytes[..star + 1]))
+  check = digits.to_hex(checksum(bytes[..star + 1]))
   if bytes.load_be64(star + 1) != check { return :false_start }
   :whole(Message { tick, body: :sentence(text) }, size)
 }
@@ -180,5 +188,5 @@ fn passes_binary_check(frame: [u8]) -> Bool {
 
   // This spares the CRC for all but one random false start in 256.
   if not digits.are_septets(stated) { return false }
-  stated == digits.to_septets(crc.crc32c(0, frame[..frame.size - binary_check_size]))
+  stated == digits.to_septets(checksum(frame[..frame.size - binary_check_size]))
 }

@@ -93,6 +93,22 @@ test "a message is delivered at its last byte, or as soon as the false start bef
   expect delivered_at == [20, 20 + 1024]
 }
 
+// The marker is wiped from the window, so any look at the candidate would show up as noise.
+test "a held candidate isn't looked at again until it has the bytes that it needs" {
+  (start, size) = each(("#".bytes, 20), (longest_false_start, 1024), ("$00000001,SAT*".bytes, 24))
+  var scanner = Scanner.new()
+  scanner.push(start, _ => {})
+  scanner.window[0] = ' '
+  for _ in start.size..size - 1 {
+    scanner.push(" ", _ => {})
+    scanner.push([], _ => {})
+  }
+
+  expect scanner.counts.noise_bytes == 0
+  scanner.push(" ", _ => {})
+  expect scanner.counts.noise_bytes == size
+}
+
 test "a flush frees what a false start was hiding, and scanning goes on" {
   var scanner = Scanner.new(), ticks = List<u32>()
   scanner.push(
