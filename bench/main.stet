@@ -1,70 +1,18 @@
 // Times the sorter on a day of tours, and on the streams that cost it the most.
 
-import random
-import wiresort { Sorter }
-import ../demo/receiver
+import ./loads { time_per_byte }
 
 // A day of the demo's receiver is about this many bytes.
 const stream_size = 150_000_000
 
-data Load { name: Text, wire: List<u8> }
-
-fn repeated(pattern: [u8]) -> List<u8> {
-  List.filled_by(4000 * pattern.size, at => pattern[at % pattern.size])
-}
-
-// A false start only costs a CRC if it ends in something that could be one.
-const wrong_check: [u8] = [0x80; 5]
-
-// Every third byte begins a correction, and they all end at the same check.
-fn nested_corrections() -> List<u8> {
-  var wire = List<u8>()
-  for start in 0..=1008 by 3 {
-    wire.push('%')
-    wire.put_le16(u16(1008 - start))
-  }
-
-  concat([wire, [0; 8], wrong_check])
-}
-
-// Pushes the wire again and again, and returns the nanoseconds that each byte took.
-fn time_per_byte(wire: [u8], chunk_size: Size) -> F64 {
-  var sorter = Sorter.new(), fixes = 0
-  rounds = stream_size.ceil_div(wire.size)
-  start = Clock.monotonic()
-  for _ in 0..rounds {
-    for chunk in wire.chunks(chunk_size) {
-      sorter.push(chunk, event => if event is :fix(_) { fixes += 1 })
-    }
-  }
-
-  sorter.flush(event => if event is :fix(_) { fixes += 1 })
-  elapsed = Clock.monotonic() - start
-
-  // Using the results also keeps the compiler from dropping the work.
-  counts = sorter.counts()
-  if counts.message_bytes + counts.noise_bytes != rounds * wire.size or fixes > counts.messages {
-    panic("the counts don't add up")
-  }
-
-  elapsed.float_seconds() * 1e9 / F64(rounds * wire.size)
-}
-
 fn main() {
-  var rng = random.new(1)
-  loads = [
-    Load { name: "clean tours", wire: receiver.after_tour(1, damage_rate: 0.0).wire },
-    Load { name: "10% damaged", wire: receiver.after_tour(1, damage_rate: 0.1).wire },
-    Load { name: "random bytes", wire: rng.bytes(4_000_000) },
-    Load { name: "false fixes", wire: repeated(concat(["#", wrong_check, " "])) },
-    Load { name: "false sentences", wire: repeated("{"$00000000,".repeat(11)}*00000000\r\n") },
-    Load { name: "false corrections", wire: repeated(nested_corrections()) },
-  ]
-
   chunk_sizes = [65_536, 64, 1]
   print_row("ns a byte, in chunks of", chunk_sizes.map(size => "{size}"))
-  for load in loads {
-    print_row(load.name, chunk_sizes.map(size => time_per_byte(load.wire, size).to_fixed(2)))
+  for load in loads.all() {
+    print_row(
+      load.name,
+      chunk_sizes.map(size => time_per_byte(load.wire, size, stream_size).to_fixed(2)),
+    )
   }
 }
 
