@@ -1,5 +1,6 @@
 // Laws about whole streams. This file is only here for its proofs, and users can't import it.
 
+import ./src/count
 import ./src/format
 import ./src/frame { encode, examine }
 import ./src/message { Message }
@@ -139,6 +140,26 @@ pub fn sort_all(chunks: [[u8]]) -> (Sorter, Reported) {
   prove promises.no_tick_lacks_a_fix(reported.messages, reported.fixes)
   proof promises.ticks_that_never_went_back_are_in_time(reported.messages)
   (sorter, reported)
+}
+
+// No chunk can crash a sorter in any state, short of overflowing a count.
+pub fn push_and_flush_are_safe(edit sorter: Sorter, chunk: [u8]) {
+  claim never panics except [count.plus]
+
+  sorter.push(chunk, _ => {})
+  sorter.flush(_ => {})
+}
+
+// And no count is above the number of bytes, so that takes 2^63 of them.
+pub proof fn counts_are_bounded(sorter: Sorter, reported: Reported) {
+  spec counts = sorter.counts()
+
+  require reported.is_all_of(sorter)
+
+  claim max(counts.message_bytes, counts.noise_bytes) <= counts.total_bytes()
+  claim max(counts.messages, counts.false_starts) <= counts.total_bytes()
+  claim sorter.late_messages() <= counts.total_bytes()
+  claim timeline_of(reported.messages).run <= counts.total_bytes()
 }
 
 // A candidate is decided by its first 1,024 bytes at the latest, and no later byte changes a

@@ -1,5 +1,6 @@
 // Groups messages into one fix per tick.
 
+import ./count { plus }
 import ./fix { Fix, Part, Quality, part_in }
 import ./message { Message, Offset, Position, Tick }
 import ./promises
@@ -21,6 +22,8 @@ pub type Grouper {
   claim promises.no_fix_mixes_ticks(@heard, @fixes)
   claim promises.fixes_rise(@fixes)
   claim promises.no_closed_tick_lacks_a_fix(@heard, @fixes)
+  // Neither count can overflow before the count of messages would.
+  claim @late_messages <= @heard.size and @newest.run <= @heard.size
   // The others tie its state to that history.
   claim @newest.agrees_with(timeline_of(@heard))
   claim @late_streak.agrees_with(timeline_of(@heard))
@@ -40,8 +43,10 @@ type Group {
   is_delivered: Bool = false,
 }
 
+type StreakLength = Int where 0 <= it < late_positions_for_restart
+
 // The late positions that have come with rising ticks, since the last message that was on time.
-type LateStreak { length: Int = 0, last_tick: Tick = 0 }
+type LateStreak { length: StreakLength = 0, last_tick: Tick = 0 }
 
 pub fn Grouper.new() -> Grouper { Grouper {} }
 
@@ -77,7 +82,7 @@ pub fn Grouper.add(edit self, message: Message) -> Fix? {
   prove @late_streak.agrees_with(now)
   if part_in(message) is some(part) {
     if message.tick != @newest.tick or @newest.is_delivered {
-      @late_messages += 1
+      @late_messages = plus(@late_messages, 1)
     } else {
       // A message that closed a tick is the first of its own, so it can't complete that too.
       @newest.add(part)
@@ -114,9 +119,13 @@ fn follow_tick(edit newest: Group, edit late_streak: LateStreak, message: Messag
   var run = newest.run
   if message.tick < newest.tick {
     if message.body is not :position(_) { return none }
-    late_streak.extend(message.tick)
-    if late_streak.length < late_positions_for_restart { return none }
-    run += 1
+    length = late_streak.length_with(message.tick)
+    if length < late_positions_for_restart {
+      late_streak = LateStreak { length, last_tick: message.tick }
+      return none
+    }
+
+    run = plus(run, 1)
   }
 
   late_streak = LateStreak {}
@@ -128,9 +137,14 @@ fn follow_tick(edit newest: Group, edit late_streak: LateStreak, message: Messag
 
 // A repeated tick doesn't break the streak, or a receiver that says everything twice could never
 // start over.
-fn LateStreak.extend(edit self, tick: Tick) {
-  if @length == 0 or tick < @last_tick { @length = 1 } else if tick > @last_tick { @length += 1 }
-  @last_tick = tick
+fn LateStreak.length_with(self, tick: Tick) -> Size {
+  if @length == 0 or tick < @last_tick {
+    1
+  } else if tick > @last_tick {
+    @length + 1
+  } else {
+    @length
+  }
 }
 
 // The first part of each kind is the one that counts.
@@ -178,5 +192,5 @@ spec fn Group.agrees_with(self, told: Timeline) -> Bool {
 }
 
 spec fn LateStreak.agrees_with(self, told: Timeline) -> Bool {
-  @length == told.late_ticks.size < 3 and (@length == 0 or told.late_ticks.last() == @last_tick)
+  @length == told.late_ticks.size and (@length == 0 or told.late_ticks.last() == @last_tick)
 }

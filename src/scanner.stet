@@ -4,6 +4,7 @@
 // at the very next byte, so any message that began inside it is still found. Chunks are scanned
 // where they lie. The window is only for candidates that cross from one chunk to the next.
 
+import ./count { plus }
 import ./format
 import ./frame { FrameSize, max_frame_size, start_markers }
 import ./message { Message }
@@ -25,10 +26,13 @@ pub data Counts {
 
 pub spec fn Counts.total_bytes(self) -> Int { @message_bytes + @noise_bytes }
 
-// Whether just these messages and their bytes have been counted as messages.
+// Whether just these messages and their bytes have been counted as messages, and no count is above
+// the number of bytes.
 pub spec fn Counts.describes(self, delivered: [Message]) -> Bool {
   @messages == delivered.size
     and @message_bytes == delivered.sum(each => format.frame_of(each).size)
+    and @messages <= @message_bytes
+    and 0 <= @false_starts <= @noise_bytes
 }
 
 pub type Scanner {
@@ -163,7 +167,7 @@ fn scan(
         break
       }
       :message(message, size) => {
-        counts.messages += 1
+        counts.messages = plus(counts.messages, 1)
         counts.message_bytes = plus(counts.message_bytes, size)
         prove bytes[at..][size..] == bytes[at + size..]
         at += size
@@ -179,10 +183,6 @@ fn scan(
   (at, needed)
 }
 
-fn plus(count: Int, more: Size) -> Int {
-  count.checked_add(more) else panic("no wire carries 2^63 bytes")
-}
-
 // A stretch of noise, which may be empty, and what comes after it.
 data Found { noise_size: Size, false_starts: Size, next: Next }
 type Next = message(Message, FrameSize) | waiting_for(FrameSize)
@@ -190,7 +190,7 @@ type Next = message(Message, FrameSize) | waiting_for(FrameSize)
 // Passes over noise and false starts, as far as the first message or the first need for more bytes.
 // Each byte begins at most one candidate, and the dearest costs one CRC of the largest frame.
 inline fn search(bytes: [u8], stream: Stream) -> Found {
-  claim result.noise_size <= bytes.size
+  claim result.false_starts <= result.noise_size <= bytes.size
   claim if result.next is :message(_, size) { result.noise_size + size <= bytes.size }
   claim if result.next is :waiting_for(needed) { bytes.size < result.noise_size + needed }
   claim if result.next is :waiting_for(_) and stream is :has_ended {
