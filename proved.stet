@@ -39,7 +39,6 @@ pub fn scan_all(edit scanner: Scanner, chunks: [[u8]]) {
     invariant scanner.held() == undecided_end(joined(chunks[..done]))
 
     scanner.push(chunk, _ => {})
-    prove joined(chunks[..done + 1]) == joined(chunks[..done]) + chunk
     proof reading.reading_resumes(joined(chunks[..done]), chunk, :may_continue)
   }
 
@@ -124,6 +123,7 @@ pub fn sort_all(chunks: [[u8]]) -> (Sorter, Reported) {
 
   var sorter = Sorter.new(), reported = Reported {}
   for done, chunk in chunks {
+    // This makes the claims of the scanner and the grouper true of what the callback was given.
     invariant reported.is_all_of(sorter)
     invariant sorter.scanner.delivered == messages_in(joined(chunks[..done]), :may_continue)
     invariant sorter.scanner.held() == undecided_end(joined(chunks[..done]))

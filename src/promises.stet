@@ -81,7 +81,7 @@ pub proof fn fixes_stay_unmixed(heard: [Message], fixes: [Fix], message: Message
 
   prove every fix in ready { is_unmixed(heard + [message], fix) } by {
     made_fixes_are_unmixed(heard, fix)
-    made_fixes_are_unmixed(heard + [message], fix)
+    made_fixes_are_unmixed(heard + [message], fix)  // The message itself may have completed it.
   }
 }
 
@@ -101,8 +101,6 @@ pub proof fn closed_ticks_keep_their_fixes(
   claim no_closed_tick_lacks_a_fix(heard + [message], fixes + ready)
 
   longer = heard + [message]
-  prove longer[..heard.size] == heard and longer[..heard.size + 1] == longer
-  prove timeline_of(longer) == was.followed_by(message)
   prove every at in 0..heard.size { longer[..at + 1] == heard[..at + 1] }
   timeline.first_parts_stay(was, message)
 }
@@ -114,7 +112,6 @@ pub proof fn ticks_that_never_went_back_are_in_time(heard: [Message]) {
     }
   } by {
     newest_tick_was_heard(heard[..at])
-    prove heard[..at + 1][..at] == heard[..at]
   }
 }
 

@@ -47,7 +47,6 @@ pub proof fn verdict_is_the_readers(bytes: [u8]) {
   claim if bytes.size <= 1 << 48 { verdict_on(bytes) == examine(bytes) }
 
   unfold verdict_on(bytes)
-  if bytes.size <= 1 << 48 { frame.verdicts_are_final(bytes, min(bytes.size, 1024)) }
 }
 
 // More bytes only change a verdict that was waiting for them.
@@ -55,10 +54,7 @@ pub proof fn verdict_stands(wire: [u8], more: [u8]) {
   claim verdict_on(wire + more) == verdict_on(wire)
     or (verdict_on(wire) is :undecided(needed) and wire.size + more.size >= needed)
 
-  unfold verdict_on(wire)
-  unfold verdict_on(wire + more)
   both = (wire + more)[..min(wire.size + more.size, 1024)]
-  prove both[..min(wire.size, 1024)] == wire[..min(wire.size, 1024)]
   frame.verdicts_are_final(both, min(wire.size, 1024))
 }
 
@@ -73,7 +69,6 @@ pub proof fn reading_resumes(wire: [u8], more: [u8], stream: Stream) {
   if verdict_on(wire) is :undecided(_) { return }
   verdict_stands(wire, more)
   step = if verdict_on(wire) is :whole(_, size) { size } else { 1 }
-  prove (wire + more)[step..] == wire[step..] + more
   reading_resumes(wire[step..], more, stream)
 }
 
@@ -88,7 +83,6 @@ pub proof fn noise_is_passed_over(wire: [u8], size: Int, stream: Stream) {
 
   if size == 0 { return }
   noise_is_passed_over(wire, size - 1, stream)
-  prove wire[size - 1..][1..] == wire[size..]
 }
 
 pub spec fn is_noise(verdict: Verdict, stream: Stream) -> Bool {
@@ -107,26 +101,20 @@ pub proof fn no_intact_message_is_lost(wire: [u8], at: Int, message: Message) {
       + messages_in(wire[at + frame_of(message).size..], :has_ended)
 
   if at == 0 {
+    // The scan has reached the frame, and the reader accepts it.
     intact_frames_are_whole(wire, message)
     return
   }
 
+  // What comes first is a message that ends before the frame, or else costs only one byte.
   step = if verdict_on(wire) is :whole(_, size) { size } else { 1 }
   if verdict_on(wire) is :whole(first, size) {
-    prove begins_with(wire[0..], first)
-    prove size <= at
     intact_frames_are_whole(wire[..at], first)
   } else {
     verdict_stands(wire[..at], wire[at..])
-    prove wire[..at] + wire[at..] == wire
-    prove verdict_on(wire[..at]) is not :whole(_, _)
   }
 
-  prove every start in 0..at - step { wire[step..][start..] == wire[step + start..] }
-  prove wire[step..][at - step..] == wire[at..]
   no_intact_message_is_lost(wire[step..], at - step, message)
-  prove wire[step..][..at - step] == wire[..at][step..]
-  prove wire[step..][at - step + frame_of(message).size..] == wire[at + frame_of(message).size..]
 }
 
 // Whether an intact frame begins before this byte, and runs on over it.
@@ -145,8 +133,6 @@ proof fn intact_frames_are_whole(wire: [u8], message: Message) {
     and found == message
     and size == frame_of(message).size
 
-  unfold verdict_on(wire)
-  prove frame_of(message).size <= 1024
   frame.intact_frames_are_accepted(wire[..min(wire.size, 1024)], message)
 }
 

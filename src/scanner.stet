@@ -89,7 +89,6 @@ pub fn Scanner.push(edit self, chunk: [u8], deliver: fn(Message)) {
     (decided, needed) =
       scan(@window[..filled], :may_continue, edit @counts, edit @delivered, deliver)
     if joined.size == chunk.size {
-      prove joined == chunk
       if decided > 0 { @window.copy_items(decided, 0, filled - decided) }
       prove @window[..filled - decided] == (held + chunk)[decided..]
       @held_bytes = filled - decided
@@ -99,17 +98,15 @@ pub fn Scanner.push(edit self, chunk: [u8], deliver: fn(Message)) {
 
     resume_at = decided - @held_bytes
     proof reading.reading_resumes(held + joined, chunk[joined.size..], :may_continue)
-    prove held + joined + chunk[joined.size..] == held + chunk
     prove undecided_end(held + joined) + chunk[joined.size..] == chunk[resume_at..]
   }
 
   rest = chunk[resume_at..]
-  prove old @delivered + messages_in(held + chunk, :may_continue)
-    == @delivered + messages_in(rest, :may_continue)
+
+  // Whatever the window didn't decide is in the rest of the chunk.
   prove undecided_end(held + chunk) == undecided_end(rest)
   (decided, needed) = scan(rest, :may_continue, edit @counts, edit @delivered, deliver)
   @window[..rest.size - decided].copy_from(rest[decided..])
-  prove @window[..rest.size - decided] == rest[decided..]
   @held_bytes = rest.size - decided
   @needed_bytes = needed
 }

@@ -28,13 +28,10 @@ proof fn intact_sentences_are_accepted(bytes: [u8], message: Message, text: Str)
   prove bytes[..star + 1] == checked
   prove bytes[0] == '$' and bytes[9] == ',' and bytes[star] == '*'
   prove bytes[star + 9] == '\r' and bytes[star + 10] == '\n'
-  prove bytes[1..9] == format.hex(message.tick)
-  prove bytes[star + 1..star + 9] == format.hex(check)
   hex_is_loaded(bytes, 1, message.tick)
   hex_is_loaded(bytes, star + 1, check)
   digits.hex_reads_back(message.tick)
   prove bytes[10..star] == text.bytes
-  prove every i in 10..star { text_characters.has(bytes[i]) }
   prove bytes[text_start..].first_items(max_text_size).span(text_characters) == text.bytes
 }
 
