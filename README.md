@@ -66,17 +66,41 @@ These are nanoseconds a byte on one Xeon core, over 150 MB, which is about a day
 | A false correction at every third byte | 21 | 21 | 29 |
 
 ## What's proved
-- Every byte is counted once: after a flush, message bytes and noise bytes add up to the bytes pushed, however they were cut into chunks.
-- Each part of a fix comes from a message with that fix's tick.
-- Fixes have rising ticks, so no tick gets two, until the receiver's ticks start over. Then `fix.run` goes up (NOTES.md).
-- A search through a stretch of bytes never passes over a place where the frame reader would find a message, even inside a false start. Short of a flush, it doesn't pass over an undecided candidate either.
+**Frames** (src/format.stet has the formats, as the claims state them)
+- `encode` writes the formats above, and refuses just the messages that are outside their limits.
+- The reader accepts every such frame, whatever follows it, and finds the same message. It accepts nothing else.
 - A candidate is decided within 1,024 bytes, and no later byte changes the verdict.
-- Sorting always ends, never allocates, and never indexes out of range.
 
-The claims about `push` and `flush` as a whole are checked for the callbacks in this package, and not for yours.
+**Messages** (src/reading.stet, and `sort_all` in proved.stet). A stream here is all that's pushed up to a flush.
+- The same messages are reported, however the stream is cut into chunks.
+- A false start never costs an intact message. Every intact frame in the stream is reported, unless it begins inside another intact frame. A false start that passes its check counts as one of those (NOTES.md).
+- Each message that's reported has its own intact frame in the stream, and they come in that order.
+- Every byte is counted once. Message bytes are the sizes of the reported frames, and noise bytes are all the rest.
 
-## What's only tested or checked
-- That the frame reader accepts exactly the formats above, and that the window carries candidates from chunk to chunk. So "a false start never costs an intact message" is tested from end to end, against a plain scanner and on a day of simulated tours.
-- That each tick with a position does get a fix, with all the parts that came in time, and that fixes resume after a restart.
-- The work per byte is bounded by design, since a byte begins at most one candidate, which costs at most one CRC of 1 KB. That's only timed.
-- Two things are checked on every call: that the counts fit in 64 bits, and that a scan only stops for want of bytes.
+**Fixes** (src/promises.stet and src/timeline.stet)
+- Each part of a fix comes from a reported message with that fix's tick.
+- Fixes have rising ticks within a run, so no tick gets two. A run begins at the third rising late position in a row (NOTES.md), and at no other time.
+- By the next flush, there's a fix for the tick of every position that came in time. That includes every position whose tick is no lower than any before it.
+- A `Grouper` gives each fix as soon as it has all three parts, or another tick begins, or it's flushed. The fix has the first part of each kind that came by then, and later parts are counted as late. A `Sorter` gives its grouper every message, and reports every fix.
+
+**Work and crashes**
+- A push or a flush works out at most one CRC, of under 1 KB, for each byte that it counts. It looks at no more than one candidate for each of those bytes, plus two for each push.
+- A held candidate whose size is known isn't looked at again until its last byte has come. A sentence's size isn't known until its `*`, so its text is read afresh as more of it arrives.
+- Sorting always ends and never allocates. It can only panic if a count overflows, and no count is ever above the number of bytes pushed.
+
+### Where the proofs stop
+- The claims about `push` and `flush` are proved for the callbacks in this package, and not for yours. What a callback does isn't counted as work.
+- They take std's word for its CRC-32C. "Intact" means that a frame passes its check, as heavy damage will about once in four billion times.
+- The rule for restarts is stated a second time for the claims, so they show that the code keeps it, and not that it's a good rule.
+
+### Checked as it runs
+`stet add` reports two calls of `panic`, and no unproved guards.
+- **"no wire carries 2^63 bytes"** guards every count. At a byte a nanosecond, a sorter would reach it after 292 years.
+- **"a scan only stops for want of bytes"** is proved never to happen with this package's callbacks. It stays so that the window's indexes are safe in a build with yours, which can't rely on that proof.
+
+## What's only tested
+- The time per byte, since the proofs count looks and CRCs, and not searching or copying. test/hostile_streams.stet fails if any of the benchmark's streams costs more per byte than ten CRCs of 1 KB. The dearest costs about one.
+- That a `Sorter` reports each fix at the right place among the messages, and flushes its grouper only when you flush. That's compared with a plain model, on ticks that repeat, straggle, wrap and start over.
+- That a flipped bit in a frame makes it a false start, and that a frame which lost its end isn't completed by the next one.
+- The exact count of false starts, the reason that `encode` gives for a refusal, and a fix's `east_cm()` and `north_cm()`.
+- The built program as a whole, on a day of simulated tours.

@@ -1,4 +1,6 @@
 // Laws about whole streams. This file is only here for its proofs, and users can't import it.
+//
+// src/reading.stet proves that `messages_in` loses no intact message, and invents none.
 
 import ./src/count
 import ./src/format
