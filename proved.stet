@@ -152,6 +152,14 @@ pub fn push_and_flush_are_safe(edit sorter: Sorter, chunk: [u8]) {
   sorter.flush(_ => {})
 }
 
+// That exception lets off every panic in `plus`, so this says that it has no other.
+pub fn a_count_that_fits_is_safe(so_far: Int, more: Size) {
+  proved require so_far + more < 1 << 63
+  claim never panics
+
+  _ = count.plus(so_far, more)
+}
+
 // And no count is above the number of bytes, so that takes 2^63 of them.
 pub proof fn counts_are_bounded(sorter: Sorter, reported: Reported) {
   spec counts = sorter.counts()
