@@ -81,7 +81,7 @@ These are nanoseconds a byte on one Xeon core, over 150 MB, which is about a day
 - Each part of a fix comes from a reported message with that fix's tick.
 - Fixes have rising ticks within a run, so no tick gets two. A run begins at the third rising late position in a row (NOTES.md), and at no other time.
 - By the next flush, there's a fix for the tick of every position that came in time. That includes every position whose tick is no lower than any before it.
-- A `Grouper` gives each fix as soon as it has all three parts, or another tick begins, or it's flushed. The fix has the first part of each kind that came by then, and later parts are counted as late. A `Sorter` gives its grouper every message, and reports every fix.
+- A `Grouper` gives each fix as soon as it has all three parts, or another tick begins, or it's flushed. The fix has the first part of each kind that came by then, and later parts are counted as late. A `Sorter` gives its grouper every message, and reports every fix. It only flushes its grouper when you flush, after the messages that were held up.
 
 **Work and crashes**
 - A push or a flush works out at most one CRC, of under 1 KB, for each byte that it counts. It looks at no more than one candidate for each of those bytes, plus two for each push.
@@ -100,7 +100,7 @@ These are nanoseconds a byte on one Xeon core, over 150 MB, which is about a day
 
 ## What's only tested
 - The time per byte, since the proofs count looks and CRCs, and not searching or copying. test/hostile_streams.stet fails if any of the benchmark's streams costs more per byte than ten CRCs of 1 KB. The dearest costs about one.
-- That a `Sorter` reports each fix at the right place among the messages, and flushes its grouper only when you flush. That's compared with a plain model, on ticks that repeat, straggle, wrap and start over.
+- That a `Sorter` reports each fix at the right place among the messages, and what its `late_messages()` returns. Both are compared with a plain model, on ticks that repeat, straggle, wrap and start over.
 - That a flipped bit in a frame makes it a false start, and that a frame which lost its end isn't completed by the next one.
 - The exact count of false starts, the reason that `encode` gives for a refusal, and a fix's `east_cm()` and `north_cm()`.
 - The built program as a whole, on a day of simulated tours.

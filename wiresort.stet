@@ -38,6 +38,15 @@ pub fn Sorter.new() -> Sorter { Sorter { scanner: Scanner.new(), grouper: Groupe
 
 // Takes the wire's next bytes, of any number, and reports each message and fix that's now ready.
 pub fn Sorter.push(edit self, chunk: [u8], report: fn(Event)) {
+  // It does no more work than one push of its scanner may.
+  spec uncounted = (old @scanner).held_bytes + chunk.size
+  claim frame.examine.calls.size <= uncounted - @scanner.held_bytes + 2 except [report]
+  claim frame.checksum.calls.size <= uncounted - @scanner.held_bytes except [report]
+  claim before frame.checksum(data) { data.size < 1024 } except [report]
+
+  // Where a chunk ends never costs a fix the parts that are still on their way.
+  claim Grouper.flush never called except [report]
+
   @scanner.push(chunk, found => report_with_fix(found, edit @grouper, report))
 }
 
@@ -45,6 +54,12 @@ pub fn Sorter.push(edit self, chunk: [u8], report: fn(Event)) {
 // after every read, since a message that has only partly arrived becomes noise.
 pub fn Sorter.flush(edit self, report: fn(Event)) {
   claim promises.no_tick_lacks_a_fix(@grouper.heard, @grouper.fixes)
+  claim frame.examine.calls.size <= old @scanner.held_bytes except [report]
+  claim frame.checksum.calls.size <= old @scanner.held_bytes except [report]
+  claim before frame.checksum(data) { data.size < 1024 } except [report]
+
+  // Nor does a flush cost a fix the parts that a false start was holding up.
+  claim before Grouper.add(_, _) { Grouper.flush never called } except [report]
 
   @scanner.flush(found => report_with_fix(found, edit @grouper, report))
   if @grouper.flush() is some(last) { report(:fix(last)) }

@@ -101,6 +101,7 @@ test "each fix follows the message or flush that it's due at, whatever ticks do"
   for wire in wires {
     for chunk in wire.chunks(1 + rng.below(100)) {
       sorter.push(chunk, event => events.push(kept(event)))
+      if rng.chance(0.2) { sorter.push([], event => events.push(kept(event))) }
     }
 
     sorter.flush(event => events.push(kept(event)))
