@@ -8,6 +8,7 @@ pub module
 // Every index and shift has to be proved safe, so that nothing on the wire can crash the caller.
 must only panic explicitly
 
+import ./src/checksum
 import ./src/fix
 import ./src/frame
 import ./src/grouper
@@ -41,8 +42,8 @@ pub fn Sorter.push(edit self, chunk: [u8], report: fn(Event)) {
   // It does no more work than one push of its scanner may.
   spec uncounted = (old @scanner).held_bytes + chunk.size
   claim frame.examine.calls.size <= uncounted - @scanner.held_bytes + 2 except [report]
-  claim frame.checksum.calls.size <= uncounted - @scanner.held_bytes except [report]
-  claim before frame.checksum(data) { data.size < 1024 } except [report]
+  claim checksum.of.calls.size <= uncounted - @scanner.held_bytes except [report]
+  claim before checksum.of(data) { data.size < 1024 } except [report]
 
   // Where a chunk ends never costs a fix the parts that are still on their way.
   claim Grouper.flush never called except [report]
@@ -55,8 +56,8 @@ pub fn Sorter.push(edit self, chunk: [u8], report: fn(Event)) {
 pub fn Sorter.flush(edit self, report: fn(Event)) {
   claim promises.no_tick_lacks_a_fix(@grouper.heard, @grouper.fixes)
   claim frame.examine.calls.size <= old @scanner.held_bytes except [report]
-  claim frame.checksum.calls.size <= old @scanner.held_bytes except [report]
-  claim before frame.checksum(data) { data.size < 1024 } except [report]
+  claim checksum.of.calls.size <= old @scanner.held_bytes except [report]
+  claim before checksum.of(data) { data.size < 1024 } except [report]
 
   // Nor does a flush cost a fix the parts that a false start was holding up.
   claim before Grouper.add(_, _) { Grouper.flush never called } except [report]

@@ -12,6 +12,7 @@
 part proofs/frame
 
 import crc
+import ./checksum
 import ./digits
 import ./format { frame_of, is_first_frame, is_sendable }
 import ./message { Correction, Message, Offset, Position }
@@ -55,7 +56,7 @@ pub fn encode(message: Message) -> List<u8> fails Unencodable {
       frame.push('$')
       frame.put_be64(digits.to_hex(message.tick))
       frame.extend(",{text}*")
-      frame.put_be64(digits.to_hex(checksum(frame)))
+      frame.put_be64(digits.to_hex(checksum.of(frame)))
       frame.extend("\r\n")
     }
     :position(position) => {
@@ -85,12 +86,9 @@ pub fn encode(message: Message) -> List<u8> fails Unencodable {
 fn put_binary_check(edit frame: List<u8>) {
   claim frame == old frame + format.septets(crc.crc32c_of(0, old frame))
 
-  check = digits.to_septets(checksum(frame)).le_bytes()
+  check = digits.to_septets(checksum.of(frame)).le_bytes()
   frame.extend(check[..binary_check_size])
 }
-
-// The claims about work count this function's calls, so every CRC has to go through it.
-inline fn checksum(bytes: [u8]) -> u32 { crc.crc32c(0, bytes) }
 
 pub type FrameSize = Int where 1 <= it <= max_frame_size
 
@@ -107,9 +105,9 @@ pub fn examine(bytes: [u8]) -> Verdict {
   claim terminates
 
   // It works out one CRC at most, and only to decide a candidate.
-  claim checksum.calls.size <= 1
-  claim if result is :undecided(_) { checksum never called }
-  claim before checksum(data) { data.size < 1024 }
+  claim checksum.of.calls.size <= 1
+  claim if result is :undecided(_) { checksum.of never called }
+  claim before checksum.of(data) { data.size < 1024 }
 
   // It accepts nothing but a message's own frame. proofs/frame.stet shows that it accepts them all.
   claim if result is :whole(message, size) { is_first_frame(bytes, message, size) }
@@ -140,7 +138,7 @@ fn examine_sentence(bytes: [u8]) -> Verdict {
   size = star + sentence_ending_size
   if bytes.size < size { return :undecided(size) }
   if bytes[size - 2] != '\r' or bytes[size - 1] != '\n' { return :false_start }
-  check = digits.to_hex(checksum(bytes[..star + 1]))
+  check = digits.to_hex(checksum.of(bytes[..star + 1]))
   if bytes.load_be64(star + 1) != check { return :false_start }
   :whole(Message { tick, body: :sentence(text) }, size)
 }
@@ -188,5 +186,5 @@ fn passes_binary_check(frame: [u8]) -> Bool {
 
   // This spares the CRC for all but one random false start in 256.
   if not digits.are_septets(stated) { return false }
-  stated == digits.to_septets(checksum(frame[..frame.size - binary_check_size]))
+  stated == digits.to_septets(checksum.of(frame[..frame.size - binary_check_size]))
 }

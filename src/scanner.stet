@@ -4,6 +4,7 @@
 // at the very next byte, so any message that began inside it is still found. Chunks are scanned
 // where they lie. The window is only for candidates that cross from one chunk to the next.
 
+import ./checksum
 import ./count { plus }
 import ./format
 import ./frame { FrameSize, max_frame_size, start_markers }
@@ -67,7 +68,7 @@ pub fn Scanner.push(edit self, chunk: [u8], deliver: fn(Message)) {
   // Each byte that's counted pays for one look at a candidate, and for one CRC. The other two looks
   // are at the candidate that's left waiting. One that still lacks its bytes isn't looked at.
   claim frame.examine.calls.size <= old @held_bytes + chunk.size - @held_bytes + 2 except [deliver]
-  claim frame.checksum.calls.size <= old @held_bytes + chunk.size - @held_bytes except [deliver]
+  claim checksum.of.calls.size <= old @held_bytes + chunk.size - @held_bytes except [deliver]
   claim if 0 < old @held_bytes and old @held_bytes + chunk.size < old @needed_bytes {
     frame.examine never called
   } except [deliver]
@@ -118,7 +119,7 @@ pub fn Scanner.flush(edit self, deliver: fn(Message)) {
   claim @counts.total_bytes() == (old @counts).total_bytes() + old @held_bytes and @held_bytes == 0
   claim @delivered == old @delivered + messages_in((old self).held(), :has_ended)
   claim frame.examine.calls.size <= old @held_bytes except [deliver]
-  claim frame.checksum.calls.size <= old @held_bytes except [deliver]
+  claim checksum.of.calls.size <= old @held_bytes except [deliver]
 
   _ = scan(@window[..@held_bytes], :has_ended, edit @counts, edit @delivered, deliver)
   @held_bytes = 0
@@ -141,12 +142,12 @@ fn scan(
   claim if stream is :may_continue { bytes[result.0..] == undecided_end(bytes) }
   claim result.0 == bytes.size or verdict_on(bytes[result.0..]) == :undecided(result.1)
   claim frame.examine.calls.size <= min(result.0 + 1, bytes.size) except [deliver]
-  claim frame.checksum.calls.size <= result.0 except [deliver]
+  claim checksum.of.calls.size <= result.0 except [deliver]
 
   var at: Size = 0, needed: FrameSize = 1
   while at < bytes.size {
     decreases bytes.size - at
-    invariant frame.examine.calls.size <= at and frame.checksum.calls.size <= at
+    invariant frame.examine.calls.size <= at and checksum.of.calls.size <= at
     invariant old delivered + messages_in(bytes, stream)
       == delivered + messages_in(bytes[at..], stream)
     invariant if (old counts).describes(old delivered) { counts.describes(delivered) }
@@ -204,11 +205,11 @@ inline fn search(bytes: [u8], stream: Stream) -> Found {
   }
 
   claim frame.examine.calls.size <= min(result.noise_size + 1, bytes.size)
-  claim frame.checksum.calls.size <= result.noise_size + Int(result.next is :message(_, _))
+  claim checksum.of.calls.size <= result.noise_size + Int(result.next is :message(_, _))
 
   var at: Size = 0, false_starts: Size = 0
   while at < bytes.size {
-    invariant frame.examine.calls.size <= at and frame.checksum.calls.size <= at
+    invariant frame.examine.calls.size <= at and checksum.of.calls.size <= at
 
     if not start_markers.has(bytes[at]) {
       at += 1 + bytes[at + 1..].find_in_or_end(start_markers)
