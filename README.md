@@ -71,7 +71,7 @@ These are nanoseconds a byte on one Xeon core, over 150 MB, which is about a day
 - The reader accepts every such frame, whatever follows it, and finds the same message. It accepts nothing else.
 - A candidate is decided within 1,024 bytes, and no later byte changes the verdict.
 
-**Messages** (src/reading.stet, and `sort_all` in proved.stet). A stream here is all that's pushed up to a flush.
+**Messages** (src/reading.stet, and `sort_all` and `sort_next` in proved.stet). A stream here is all that's pushed up to a flush, from the start or from the flush before.
 - The same messages are reported, however the stream is cut into chunks.
 - A false start never costs an intact message. Every intact frame in the stream is reported, unless it begins inside another intact frame. A false start that passes its check counts as one of those (NOTES.md).
 - Each message that's reported has its own intact frame in the stream, and they come in that order.

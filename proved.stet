@@ -94,7 +94,41 @@ pub fn flush_reports(edit sorter: Sorter, edit reported: Reported) {
   sorter.flush(event => reported.note(event))
 }
 
-// Sorts a stream that's cut into chunks in any way.
+// Sorts a stream that's cut into chunks in any way, with a sorter that's new or has been flushed.
+pub fn sort_next(edit sorter: Sorter, chunks: [[u8]], edit reported: Reported) {
+  spec earlier = (old reported).messages
+  spec earlier_bytes = (old sorter).counts().total_bytes()
+
+  // It leaves the sorter ready for another stream, so these laws hold after any number of flushes.
+  proved require reported.is_all_of(sorter) and sorter.held_bytes() == 0
+  claim reported.is_all_of(sorter) and sorter.held_bytes() == 0
+
+  claim reported.messages == earlier + messages_in(joined(chunks), :has_ended)
+  claim sorter.counts().total_bytes() == earlier_bytes + chunks.sum(chunk => chunk.size)
+  claim sorter.counts().describes(reported.messages)
+  claim promises.no_fix_mixes_ticks(reported.messages, reported.fixes)
+  claim promises.fixes_rise(reported.fixes)
+  claim promises.no_tick_lacks_a_fix(reported.messages, reported.fixes)
+
+  for done, chunk in chunks {
+    // This makes the claims of the scanner and the grouper true of what the callback was given.
+    invariant reported.is_all_of(sorter)
+    invariant sorter.scanner.delivered
+      == earlier + messages_in(joined(chunks[..done]), :may_continue)
+    invariant sorter.scanner.held() == undecided_end(joined(chunks[..done]))
+    invariant sorter.counts().total_bytes() + sorter.held_bytes()
+      == earlier_bytes + chunks[..done].sum(each => each.size)
+
+    push_reports(edit sorter, chunk, edit reported)
+    prove joined(chunks[..done + 1]) == joined(chunks[..done]) + chunk
+    proof reading.reading_resumes(joined(chunks[..done]), chunk, :may_continue)
+  }
+
+  flush_reports(edit sorter, edit reported)
+  proof reading.reading_resumes(joined(chunks), [], :has_ended)
+}
+
+// Sorts a new sorter's first stream.
 pub fn sort_all(chunks: [[u8]]) -> (Sorter, Reported) {
   spec counts = result.0.counts()
   spec messages = result.1.messages
@@ -124,22 +158,7 @@ pub fn sort_all(chunks: [[u8]]) -> (Sorter, Reported) {
   claim terminates
 
   var sorter = Sorter.new(), reported = Reported {}
-  for done, chunk in chunks {
-    // This makes the claims of the scanner and the grouper true of what the callback was given.
-    invariant reported.is_all_of(sorter)
-    invariant sorter.scanner.delivered == messages_in(joined(chunks[..done]), :may_continue)
-    invariant sorter.scanner.held() == undecided_end(joined(chunks[..done]))
-    invariant sorter.counts().total_bytes() + sorter.held_bytes()
-      == chunks[..done].sum(each => each.size)
-
-    push_reports(edit sorter, chunk, edit reported)
-    prove joined(chunks[..done + 1]) == joined(chunks[..done]) + chunk
-    proof reading.reading_resumes(joined(chunks[..done]), chunk, :may_continue)
-  }
-
-  flush_reports(edit sorter, edit reported)
-  proof reading.reading_resumes(joined(chunks), [], :has_ended)
-  prove promises.no_tick_lacks_a_fix(reported.messages, reported.fixes)
+  sort_next(edit sorter, chunks, edit reported)
   proof promises.ticks_that_never_went_back_are_in_time(reported.messages)
   (sorter, reported)
 }
