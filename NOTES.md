@@ -1,7 +1,7 @@
 # Notes
 
 ## Open questions
-- **What if a false start passes its check?** Nothing on the wire tells it from a real message, so it counts as one, and what lies inside it is its data. Every format has a 32-bit check, so noise manages that about once in four billion well-formed false starts. Someone who forges a check can do it at will.
+- **What if a false start passes its check?** Nothing on the wire tells it from a real message, so it counts as one, and what lies inside it is its data. Every format has a 32-bit check, so noise manages that about once in four billion well-formed false starts. Someone who forges a check can do it at will. For example, a sentence that's cut off after `$000620F9,SAT,5,909` swallows any short sentence that comes next. The alternative is that an inner frame always wins. Then no intact message would be lost to one that began before it, but no message could carry a whole frame, and one with a marker in its data could be held up.
 - **Can ticks go back?** SPEC.md doesn't say. If they never could, a receiver's restart, or one stray tick from the far future, would silence the box for good. So three late positions in a row, with rising ticks, begin a new *run*, and "one fix per tick" holds within a run. A replay of three old ticks looks just like a restart, and is taken for one.
 - **What are the formats?** SPEC.md only calls them invented. README.md has the ones chosen here, and their sizes set the size of the window.
 

@@ -101,6 +101,6 @@ These are nanoseconds a byte on one Xeon core, over 150 MB, which is about a day
 ## What's only tested
 - The time per byte, since the proofs count looks and CRCs, and not searching or copying. test/hostile_streams.stet fails if any of the benchmark's streams costs more per byte than ten CRCs of 1 KB. The dearest costs about one.
 - That a `Sorter` reports each fix at the right place among the messages, and what its `late_messages()` returns. Both are compared with a plain model, on ticks that repeat, straggle, wrap and start over.
-- That a flipped bit in a frame makes it a false start, and that a frame which lost its end isn't completed by the next one.
+- That a flipped bit in a frame makes it a false start, and that a frame which lost its end isn't completed by the next one. Those are tried on samples. About one cut in four billion is completed, and NOTES.md has an example.
 - The exact count of false starts, the reason that `encode` gives for a refusal, and a fix's `east_cm()` and `north_cm()`.
 - The built program as a whole, on a day of simulated tours.
