@@ -40,6 +40,8 @@ tick 7 is at 1200, -300
 
 A fix has its tick's position, and the same tick's correction and `SAT` sentence if they arrived. It's reported once it has all three, or a later tick begins, or you flush. A tick with no position has no fix. The sorter's halves, `Scanner` and `Grouper`, can also be used alone.
 
+The receiver has to send each tick's messages before any of the next tick's. A position that comes after a message with a later tick is late, and gets no fix unless it shows a restart (NOTES.md). So if fixes stop coming, look at `late_messages()`.
+
 demo/ is a sightseeing bus's commentary box, with a simulated receiver that damages one frame in ten:
 
     stet build demo/main.stet -o tmp/demo && tmp/demo

@@ -92,6 +92,27 @@ test "a restart from one of the first three ticks isn't seen as one" {
   expect stamps_of([2, 0, 1, 2, 3]) == [(0, 2), (0, 3)]
 }
 
+// The next three show what NOTES.md's open questions cost.
+test "a restart that isn't seen can give an old position a new correction with the same tick" {
+  fixes = fixes_of([position(2, 100), position(0), position(1), correction(2, [], 7), position(2)])
+  expect fixes.map(fix => fix.east_cm()) == [107]
+}
+
+test "a replay of three ticks is taken for a restart, so ticks get a second fix" {
+  expect stamps_of([3, 4, 1, 2, 3, 4]) == [(0, 3), (0, 4), (1, 3), (1, 4)]
+}
+
+test "there's no fix while another kind of message keeps ahead of the positions" {
+  lead: Tick = each(1, 900)
+  var grouper = Grouper.new()
+  for tick in 0..50 {
+    expect grouper.add(correction(u32(tick) + lead, [])) is none
+    expect grouper.add(position(u32(tick))) is none
+  }
+
+  expect grouper.flush() is none and grouper.late_messages == 50
+}
+
 test "it agrees with the plain grouper, whatever ticks do and whenever it's flushed" (seed: u64) {
   var rng = random.new(seed), grouper = Grouper.new()
   inputs = erratic_inputs(edit rng)
