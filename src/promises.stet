@@ -99,10 +99,6 @@ pub proof fn closed_ticks_keep_their_fixes(
   }
 
   claim no_closed_tick_lacks_a_fix(heard + [message], fixes + ready)
-
-  longer = heard + [message]
-  prove every at in 0..heard.size { longer[..at + 1] == heard[..at + 1] }
-  timeline.first_parts_stay(was, message)
 }
 
 pub proof fn ticks_that_never_went_back_are_in_time(heard: [Message]) {
