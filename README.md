@@ -93,7 +93,8 @@ These are nanoseconds a byte on one Xeon core, over 150 MB, which is about a day
 ### Where the proofs stop
 - The claims about `push` and `flush` are proved for the callbacks in this package, and not for yours. What a callback does isn't counted as work.
 - They take std's word for its CRC-32C. "Intact" means that a frame passes its check, as heavy damage will about once in four billion times.
-- The rule for restarts is stated a second time for the claims, so they show that the code keeps it, and not that it's a good rule.
+- They count the CRCs that go through src/checksum.stet. package.stet keeps the rest of the library from calling `crc.crc32c`, but not from working out a CRC some other way.
+- The rules for restarts and for what's late are stated a second time for the claims, so they show that the code keeps them, and not that they're good rules.
 
 ### Checked as it runs
 `stet add` reports two calls of `panic`, and no unproved guards.
