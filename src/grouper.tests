@@ -132,29 +132,45 @@ test "the erratic receiver does restart, and does send complete ticks" {
   expect fixes.count(fix => fix.offset is not none and fix.quality is not none) > 20
 }
 
-type Step = next_tick | position(i32) | correction(i16) | good_sky | poor_sky | remark
+type Step = next_tick | position(i32) | correction(i16) | good_sky | poor_sky | remark | flush
 
 test "when ticks never go back, each that has a position gets one fix, of its first parts" (
   steps: List<Step>,
 ) {
-  var messages = List<Message>(), last_tick: Tick = 0
-  for step in steps {
-    match step {
-      :next_tick => last_tick += 1
-      :position(east_cm) => messages.push(position(last_tick, east_cm))
-      :correction(east_cm) => messages.push(correction(last_tick, "", east_cm))
-      :good_sky => messages.push(sentence(last_tick, "SAT,12,80"))
-      :poor_sky => messages.push(sentence(last_tick, "SAT,4,900"))
-      :remark => messages.push(sentence(last_tick, "LOG,hello"))
+  var grouper = Grouper.new(), messages = List<Message>(), fixes = List<Fix>()
+  var tick: Tick = 0, late_messages = 0
+  for step in steps + [:flush] {
+    input: Message? = match step {
+      :next_tick => {
+        tick += 1
+        continue
+      }
+      :position(east_cm) => position(tick, east_cm)
+      :correction(east_cm) => correction(tick, "", east_cm)
+      :good_sky => sentence(tick, "SAT,12,80")
+      :poor_sky => sentence(tick, "SAT,4,900")
+      :remark => sentence(tick, "LOG,hello")
+      :flush => none
     }
-  }
 
-  var expected = List<Fix>()
-  for tick in 0..=last_tick {
-    if plain_fix(messages, u32(tick)) is some(fix) { expected.push(fix) }
-  }
+    if input is some(message) {
+      messages.push(message)
+      if step is not :remark and fixes.any(fix => fix.tick == tick) { late_messages += 1 }
+    }
 
-  expect fixes_of(messages) == expected
+    // A fix is due at a flush, at a message for a later tick, or once it's complete.
+    var due = List<Fix>()
+    for begun in 0..=tick {
+      if fixes.any(fix => fix.tick == begun) { continue }
+      fix = plain_fix(messages, u32(begun)) else continue
+      is_complete = fix.offset is not none and fix.quality is not none
+      if input is none or begun < tick or is_complete { due.push(fix) }
+    }
+
+    ready = if input is some(message) { grouper.add(message) } else { grouper.flush() }
+    expect due.size <= 1 and ready == due.first() and grouper.late_messages == late_messages
+    fixes.extend(due)
+  }
 }
 
 fn plain_fix(messages: [Message], tick: Tick) -> Fix? {
