@@ -1,0 +1,98 @@
+// What comes of messages in various orders, from a Sorter and from a Grouper that's used alone.
+
+import wiresort { Body, Correction, Event, Fix, Grouper, Message, Offset, Position, Sorter }
+
+// P10 is a position for tick 10, and S10 is its SAT sentence. C10 is its correction of 1 cm each
+// way, and C10:3 is one of 3 cm.
+fn message_for(word: Str) -> Message {
+  (tick, cm) = word[1..].cut(':')
+  size = i16(number(cm else "1"))
+  offset = Offset { east_cm: size, north_cm: size }
+  body: Body = match word[0] {
+    'P' => :position(Position { east_cm: 100, north_cm: 200, speed_cm_per_s: 0 })
+    'C' => :correction(Correction { offset, station_data: [] })
+    'S' => :sentence("SAT,9,120")
+    else => panic("{word} isn't a message")
+  }
+
+  Message { tick: u32(number(tick)), body }
+}
+
+fn number(digits: Str) -> Int { digits.to_int() else panic("{digits} isn't a number") }
+
+// [10 C:3 S] is a fix for tick 10 that's corrected by 3 cm, and has its SAT sentence.
+fn label(fix: Fix) -> Text {
+  var text = "{fix.tick}"
+  if fix.offset is not none { text.add(" C:{fix.east_cm() - 100}") }
+  if fix.quality is not none { text.add(" S") }
+  if fix.run > 0 { text.add(" in run {fix.run}") }
+  "[{text}]"
+}
+
+fn note(event: Event, word: Str, edit log: List<Text>) {
+  log.push(match event {
+    :message(found) => if found == message_for(word) { word } else { "not {word}" }
+    :fix(ready) => label(ready)
+  })
+}
+
+// Sends the words' messages and then flushes. Returns the words with each fix in its place among
+// them, and how many messages were late.
+fn outcome(script: Str) -> (Text, Int) {
+  var sorter = Sorter.new(), sorted = List<Text>(), grouper = Grouper.new(), grouped = List<Text>()
+  for word in "{script} flush".words() {
+    grouped.push(word)
+    ready = if word == "flush" {
+      sorted.push(word)
+      sorter.flush(event => note(event, word, edit sorted))
+      grouper.flush()
+    } else {
+      sorter.push(wiresort.encode(message_for(word)), event => note(event, word, edit sorted))
+      grouper.add(message_for(word))
+    }
+
+    if ready is some(fix) { grouped.push(label(fix)) }
+  }
+
+  expect sorted == grouped and sorter.late_messages() == grouper.late_messages
+  (sorted.join(" "), sorter.late_messages())
+}
+
+test "corrections that come a tick early, before the position, cost no fix" {
+  expect outcome("C11 P10 S10 C12 P11 S11 C13 P12 S12")
+    == ("C11 P10 S10 C12 [10 S] P11 S11 C13 [11 S] P12 S12 flush [12 S]", 0)
+
+  (log, late) = outcome(List.filled_by(1000, tick => "C{tick + 1} P{tick}").join(" "))
+  expect log.count("[") == 1000 and late == 0
+}
+
+test "a correction that comes just before its own position is used" {
+  expect outcome("P10 S10 C11 P11 S11 C12 P12 S12")
+    == ("P10 S10 C11 [10 S] P11 S11 [11 C:1 S] C12 P12 S12 [12 C:1 S] flush", 0)
+}
+
+test "fixes resume after a restart, though the corrections keep their old count" {
+  (log, late) = outcome("P500 C500 P1 C501 P2 C502 P3 C503 P4 C504 P5")
+  expect log
+    == "P500 C500 P1 C501 [500 C:1] P2 C502 "
+      + "P3 C503 [3 in run 1] P4 C504 [4 in run 1] P5 flush [5 in run 1]"
+  expect late == 2
+}
+
+test "a stray sentence from the far future costs no fix" {
+  expect outcome("P10 C10 S10 S4000000000 P11 C11 S11 P12 C12 S12")
+    == ("P10 C10 S10 [10 C:1 S] S4000000000 P11 C11 S11 [11 C:1 S] P12 C12 S12 [12 C:1 S] flush", 0)
+}
+
+test "a waiting part gives way to one of its kind with another tick, but not with the same" {
+  expect outcome("C20:1 C20:2 S21 S20 P20 C22:3 C21:4 P21 P22")
+    == ("C20:1 C20:2 S21 S20 P20 [20 C:1 S] C22:3 C21:4 P21 P22 [21 C:4] flush [22]", 0)
+}
+
+test "a position that begins a tick drops the waiting parts of other ticks" {
+  expect outcome("P10 C12 P11 P12") == ("P10 C12 [10] P11 P12 [11] flush [12]", 0)
+}
+
+test "a part is late once a message with a later tick has sent its fix on" {
+  expect outcome("P10 S11 C10 P11") == ("P10 S11 [10] C10 P11 flush [11 S]", 1)
+}
