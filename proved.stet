@@ -109,6 +109,7 @@ pub fn sort_next(edit sorter: Sorter, chunks: [[u8]], edit reported: Reported) {
   claim promises.no_fix_mixes_ticks(reported.messages, reported.fixes)
   claim promises.fixes_rise(reported.fixes)
   claim promises.no_tick_lacks_a_fix(reported.messages, reported.fixes)
+  claim promises.only_positions_decide(reported.messages, reported.fixes)
 
   for done, chunk in chunks {
     // This makes the claims of the scanner and the grouper true of what the callback was given.
@@ -146,13 +147,17 @@ pub fn sort_all(chunks: [[u8]]) -> (Sorter, Reported) {
   // Each position that came in time has a fix for its tick.
   claim promises.no_tick_lacks_a_fix(messages, fixes)
 
-  // So has any whose tick is no lower than those before it, whatever the rule for restarts is.
+  // So has any whose tick is no lower than an earlier position's, whatever the rule for restarts
+  // is, and whatever else is on the wire.
   claim every at, message in messages {
     if message.body is :position(_)
-        and every earlier in messages[..at] { earlier.tick <= message.tick } {
+        and promises.no_position_is_after(messages[..at], message.tick) {
       any fix in fixes { fix.tick == message.tick }
     }
   }
+
+  // No correction or sentence changes which positions get a fix, or in which run.
+  claim promises.only_positions_decide(messages, fixes)
 
   claim never allocates
   claim terminates

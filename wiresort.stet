@@ -55,6 +55,7 @@ pub fn Sorter.push(edit self, chunk: [u8], report: fn(Event)) {
 // after every read, since a message that has only partly arrived becomes noise.
 pub fn Sorter.flush(edit self, report: fn(Event)) {
   claim promises.no_tick_lacks_a_fix(@grouper.heard, @grouper.fixes)
+  claim promises.only_positions_decide(@grouper.heard, @grouper.fixes)
   claim frame.examine.calls.size <= old @scanner.held_bytes except [report]
   claim checksum.of.calls.size <= old @scanner.held_bytes except [report]
   claim before checksum.of(data) { data.size < 1024 } except [report]

@@ -107,6 +107,7 @@ pub fn Grouper.flush(edit self) -> Fix? {
   claim (result is not none) == (old self).owes_a_fix() and not @owes_a_fix()
   claim if result is some(fix) { timeline_of(@heard).makes(fix) }
   claim promises.no_tick_lacks_a_fix(@heard, @fixes)
+  claim promises.only_positions_decide(@heard, @fixes)
 
   ready = @newest.deliver()
   proof if ready is some(fix) { promises.made_fixes_are_unmixed(@heard, fix) }

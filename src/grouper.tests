@@ -122,6 +122,19 @@ test "it agrees with the plain grouper, whatever ticks do and whenever it's flus
     == plain_grouper.Grouping { ready, late_messages: grouper.late_messages }
 }
 
+test "no correction, sentence or flush changes which positions get a fix, or the run" (seed: u64) {
+  var rng = random.new(seed), grouper = Grouper.new()
+  inputs = erratic_inputs(edit rng) + [none]
+  fixes = inputs.filter_map(input => if input is some(message) {
+    grouper.add(message)
+  } else {
+    grouper.flush()
+  })
+
+  positions = inputs.filter_map(input => input).filter(message => message.body is :position(_))
+  expect fixes.map(fix => Fix { ..fix, offset: none, quality: none }) == fixes_of(positions)
+}
+
 test "the erratic receiver does restart, and does send complete ticks" {
   var rng = random.new(1), fixes = List<Fix>()
   for _ in 0..20 {

@@ -2,7 +2,7 @@
 // three, and sort_all in proved.stet claims them of what a Sorter reports.
 
 import ./fix { Fix, Part, carries }
-import ./message { Message, Tick }
+import ./message { Message, Position, Tick }
 import ./timeline { timeline_of }
 
 // Each part of a fix came in a message with that fix's tick.
@@ -55,6 +55,38 @@ pub spec fn no_tick_lacks_a_fix(heard: [Message], fixes: [Fix]) -> Bool {
       any fix in fixes { timeline_of(heard[..at + 1]).is_stamped_on(fix) }
     }
   }
+}
+
+pub spec fn no_position_is_after(heard: [Message], tick: Tick) -> Bool {
+  every message in heard {
+    if message.body is :position(_) { message.tick <= tick }
+  }
+}
+
+// Which positions have had a fix, and in which run, is just what the positions alone call for.
+pub spec fn only_positions_decide(heard: [Message], fixes: [Fix]) -> Bool {
+  placings_of(fixes) == placings_due(positions_in(heard))
+}
+
+// A fix without its correction and its SAT sentence.
+pub spec data Placing { run: Int, tick: Tick, measured: Position? }
+
+pub spec fn placings_of(fixes: [Fix]) -> [Placing] {
+  fixes.map(fix => Placing { run: fix.run, tick: fix.tick, measured: fix.measured })
+}
+
+pub spec fn positions_in(heard: [Message]) -> [Message] {
+  heard.filter(message => message.body is :position(_))
+}
+
+// There's one for each position that begins a tick.
+pub spec fn placings_due(positions: [Message]) -> [Placing] {
+  last = positions.last() else return []
+  earlier = positions[..positions.size - 1]
+  was = timeline_of(earlier)
+  now = was.followed_by(last)
+  if was.measured() is not none and now.tick == was.tick { return placings_due(earlier) }
+  placings_due(earlier) + [Placing { run: now.run, tick: now.tick, measured: now.measured() }]
 }
 
 // The rest of this file is only for the proofs.
