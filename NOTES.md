@@ -1,7 +1,6 @@
 # Notes
 
 ## Open questions
-- **Can one tick's messages arrive among another's?** SPEC.md doesn't say, and it's taken that they can't, so only the newest tick is open. If each correction or sentence came just one tick early, every position would be late, and there would be **no fixes at all**. The same goes for a restart after which the corrections keep their old count. The alternatives are that only a position closes a tick, which delays a fix when the next position is lost, or that a few ticks stay open, which delays every fix that lacks a part.
 - **What if a false start passes its check?** Nothing on the wire tells it from a real message, so it counts as one, and what lies inside it is its data. Every format has a 32-bit check, so noise manages that about once in four billion well-formed false starts. Someone who forges a check can do it at will. For example, a sentence that's cut off after `$000620F9,SAT,5,909` swallows any short sentence that comes next. The alternative is that an inner frame always wins. Then no intact message would be lost to one that began before it, but no message could carry a whole frame, and one with a marker in its data could be held up.
 - **Can ticks go back?** SPEC.md doesn't say. If they never could, a receiver's restart, or one stray tick from the far future, would silence the box for good. So three late positions in a row, with rising ticks, begin a new *run*, and "one fix per tick" holds within a run. A replay of three old ticks looks just like a restart, and is taken for one, so the box gets old positions as new fixes. A damaged correction that carried three old positions does the same. The alternative is that the caller, or a message of the receiver's, announces each restart.
 - **What are the formats?** SPEC.md only calls them invented. README.md has the ones chosen here, and their sizes set the size of the window.
@@ -13,14 +12,18 @@
 4. A tick whose position arrives in time gets one fix, and never a second in the same run.
 5. Only whole, undamaged messages are delivered, in the order they were sent, however the stream is cut into chunks.
 6. No stream can crash the sorter, make it grow, or cost it more than a fixed amount of work per byte.
+7. Which positions get a fix, and in which run, depends only on the positions, whatever corrections and sentences come among them.
 
 ## Other rules
+A *part* is a correction or a well-formed SAT sentence.
 - A whole frame inside an intact correction's data is only data. If the correction is damaged, the inner frame is delivered.
 - Every intact message is reported, even one that's late, repeated or of no use to a fix.
-- If a tick has two messages of one kind, its fix uses the first.
-- Any message with a later tick closes the tick before it. A position, correction or SAT sentence for a closed tick is counted as late.
-- A restart, or a tick count that wraps, costs the fixes of the first two positions that arrive after it, and so does a stray tick from the far future. The third's fix lacks whatever came before its position.
-- A restart can't be seen if the ticks reach the old one before three positions have arrived, as they always do from tick 2 or earlier. The run goes on, and fixes resume there. If the old tick was still open, its fix can have parts from both sides of the restart.
-- A row of rising late positions isn't broken by a flush, a repeated position, or a correction or sentence for an earlier tick. Any message for the newest tick or a later one breaks it.
-- A flush leaves a tick open if it has no position yet.
+- If a tick has two messages of one kind, its fix uses the first that wasn't dropped or replaced.
+- Only positions decide which tick is the newest. A position is late only if an earlier position of this run had a higher tick, or its own tick's fix has gone.
+- Any message with a later tick sends the newest tick's fix on, even a sentence that isn't a part. A part for an earlier tick than the newest, or whose fix has gone, is counted as late.
+- A part for a later tick than the newest, or that comes before any position, waits. One correction and one SAT sentence can wait. Another early part of the same kind takes its place if its tick is different, and if it's the same, the first stays. A late part takes nothing's place.
+- The next position that begins a tick takes the waiting parts that have its tick, and drops the others. A flush drops none, and nor does a position that begins no tick. A part that's dropped or replaced isn't counted as late.
+- A restart, or a tick count that wraps, costs the fixes of the first two positions that arrive after it, and so does a stray position from the far future. The third's fix lacks whatever came before its position.
+- A restart can't be seen if the ticks reach the old one before three positions have arrived, as they always do from tick 2 or earlier. The run goes on, and fixes resume there. If the old tick was still open, or a part was waiting, a fix can have messages from both sides of the restart.
+- A row of rising late positions isn't broken by a flush, a repeated position, or any correction or sentence. A position for the newest tick or a later one breaks it.
 - A SAT sentence that's malformed, or has over 255 satellites or 65,535 cm, adds nothing to a fix.

@@ -38,10 +38,26 @@ tick 7 is at 1200, -300
 | `held_bytes()` | The bytes that aren't counted yet, which are under 1,024. |
 | `late_messages()` | The messages that came too late for their tick's fix. |
 
-A fix has its tick's position, and the same tick's correction and `SAT` sentence if they arrived. It's reported once it has all three, or a later tick begins, or you flush. A tick with no position has no fix. The sorter's halves, `Scanner` and `Grouper`, can also be used alone.
+A fix has its tick's position, and the same tick's correction and `SAT` sentence if they arrived. It's reported once it has all three, or any message with a later tick arrives, or you flush. A tick with no position has no fix. The sorter's halves, `Scanner` and `Grouper`, can also be used alone.
 
-The receiver has to send each tick's messages before any of the next tick's. A position that comes after a message with a later tick is late, and gets no fix unless it shows a restart (NOTES.md). So if fixes stop coming, look at `late_messages()`.
+Only positions decide which tick is the newest, so no correction or sentence can cost a position its fix. A position that comes after one with a later tick is late, and gets no fix unless it shows a restart (NOTES.md). So if fixes stop coming, look at `late_messages()`.
 
+## Which orders give corrected fixes
+While ticks never go back, each tick's messages can come in any order, and its correction is used unless you flush between the position and it. In general, it depends on where the correction falls. `P10` is the position for tick 10, `C10` its correction and `S10` its `SAT` sentence.
+
+| The correction comes | For example | Tick 10's fix |
+|-|-|-|
+| After its position, and before a flush or any message with a later tick | `P10 S10 C10` | Corrected |
+| After one of those | `P10 S11 C10` | Uncorrected, and the correction is counted as late |
+| Early, and its own position is the next to begin a tick | `P9 C10 S9 P10` | Corrected |
+| Early, but another position begins a tick first | `C10 P9 P10` | Uncorrected, since the correction is dropped |
+| Early, but an early correction for another tick follows it | `P9 C10 C11 P10` | Uncorrected, since only one can wait |
+
+A correction is early if its tick is later than the newest position's, or no position has come. One for an earlier tick is late, even after a restart that hasn't been seen yet. The same goes for `SAT` sentences.
+
+A correction that's dropped or replaced isn't counted as late, so a receiver that always sends `C11 P10 C12 P11` gives no corrected fix and no late message. Look at a fix's `offset` to see whether it was corrected.
+
+## The demo
 demo/ is a sightseeing bus's commentary box, with a simulated receiver that damages one frame in ten:
 
     stet build demo/main.stet -o tmp/demo && tmp/demo
@@ -82,8 +98,10 @@ These are nanoseconds a byte on one Xeon core, over 150 MB, which is about a day
 **Fixes** (src/promises.stet and src/timeline.stet)
 - Each part of a fix comes from a reported message with that fix's tick.
 - Fixes have rising ticks within a run, so no tick gets two. A run begins at the third rising late position in a row (NOTES.md), and at no other time.
-- By the next flush, there's a fix for the tick of every position that came in time. That includes every position whose tick is no lower than any before it.
-- A `Grouper` gives each fix as soon as it has all three parts, or another tick begins, or it's flushed. The fix has the first part of each kind that came by then, and later parts are counted as late. A `Sorter` gives its grouper every message, and reports every fix. It only flushes its grouper when you flush, after the messages that were held up.
+- Which positions get a fix, and in which run, depends only on the positions. By the next flush, the fixes are those that the positions alone would give, apart from their corrections and `SAT` sentences.
+- By then, there's a fix for the tick of every position that came in time. That includes every position whose tick is no lower than any earlier position's.
+- A `Grouper` gives each fix as soon as it has all three parts, or a message with a later tick arrives, or a run begins, or it's flushed. The fix has the first part of each kind that waited for its position or came after it, by the rules in NOTES.md. A message that's late by those rules adds one to its count, and no other does.
+- A `Sorter` gives its grouper every message, and reports every fix. It only flushes its grouper when you flush, after the messages that were held up.
 
 **Work and crashes**
 - A push or a flush works out at most one CRC, of under 1 KB, for each byte that it counts. It looks at no more than one candidate for each of those bytes, plus two for each push.
@@ -94,7 +112,7 @@ These are nanoseconds a byte on one Xeon core, over 150 MB, which is about a day
 - The claims about `push` and `flush` are proved for the callbacks in this package, and not for yours. What a callback does isn't counted as work.
 - They take std's word for its CRC-32C. "Intact" means that a frame passes its check, as heavy damage will about once in four billion times.
 - They count the CRCs that go through src/checksum.stet. package.stet keeps the rest of the library from calling `crc.crc32c`, but not from working out a CRC some other way.
-- The rules for restarts and for what's late are stated a second time for the claims, so they show that the code keeps them, and not that they're good rules.
+- The rules for restarts, for what waits and for what's late are stated a second time for the claims, so they show that the code keeps them, and not that they're good rules.
 
 ### Checked as it runs
 `stet add` reports two calls of `panic`, and no unproved guards.
@@ -103,7 +121,8 @@ These are nanoseconds a byte on one Xeon core, over 150 MB, which is about a day
 
 ## What's only tested
 - The time per byte, since the proofs count looks and CRCs, and not searching or copying. test/hostile_streams.stet fails if any of the benchmark's streams costs more per byte than ten CRCs of 1 KB. The dearest costs about one.
-- That a `Sorter` reports each fix at the right place among the messages, and what its `late_messages()` returns. Both are compared with a plain model, on ticks that repeat, straggle, wrap and start over.
+- That a `Sorter` reports each fix at the right place among the messages, and what its `late_messages()` returns. Both are compared with a plain model, on ticks that repeat, straggle, run ahead, wrap and start over.
+- That a stream whose ticks never go back gives each fix every part of its tick that came in time, and the table of orders above. The proofs cover the rules that those follow from.
 - That a flipped bit in a frame makes it a false start, and that a frame which lost its end isn't completed by the next one. Those are tried on samples. About one cut in four billion is completed, and NOTES.md has an example.
 - The exact count of false starts, the reason that `encode` gives for a refusal, and a fix's `east_cm()` and `north_cm()`.
 - The built program as a whole, on a day of simulated tours.

@@ -164,7 +164,7 @@ pub fn sort_all(chunks: [[u8]]) -> (Sorter, Reported) {
 
   var sorter = Sorter.new(), reported = Reported {}
   sort_next(edit sorter, chunks, edit reported)
-  proof promises.ticks_that_never_went_back_are_in_time(reported.messages)
+  proof promises.positions_that_never_went_back_are_in_time(reported.messages)
   (sorter, reported)
 }
 

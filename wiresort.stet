@@ -29,7 +29,7 @@ pub type Grouper = grouper.Grouper
 pub type Fix = fix.Fix
 pub type Quality = fix.Quality
 
-// A fix comes just after the message that completed its tick or began a later one.
+// A fix comes just after the message that completed it, had a later tick or began a new run.
 pub type Event = message(Message) | fix(Fix)
 
 // The laws in proved.stet read these fields.

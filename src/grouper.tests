@@ -46,7 +46,7 @@ test "parts that come after their tick is closed are counted as late" {
   expect grouper.late_messages == 3 and grouper.flush() is none
 }
 
-test "a flush leaves a tick open until it has a position" {
+test "a flush leaves a part waiting for its position" {
   var grouper = Grouper.new()
   _ = grouper.add(correction(5, []))
   expect grouper.flush() is none
@@ -67,12 +67,17 @@ test "stragglers aren't a restart" {
   expect stamps_of([10, 9, 9, 9, 9]) == [(0, 10)]
 }
 
-test "a late streak outlasts flushes and other late messages, but not the newest tick's" {
+test "a late streak outlasts flushes, corrections and sentences, but not a position that's in time" {
+  other_tick: Tick = each(0, 9, 10, 11)
   streak: List<Message> = [
     position(10),
     position(1),
     position(2),
-    each(correction(9, []), sentence(0, "LOG")),
+    each(
+      correction(other_tick, []),
+      sentence(other_tick, "SAT,9,120"),
+      sentence(other_tick, "LOG"),
+    ),
   ]
   expect fixes_of(streak + [position(3)]).map(fix => fix.run) == [0, 1]
   expect stamps_of([10, 1, 2, 10, 3]) == [(0, 10)]
@@ -92,7 +97,7 @@ test "a restart from one of the first three ticks isn't seen as one" {
   expect stamps_of([2, 0, 1, 2, 3]) == [(0, 2), (0, 3)]
 }
 
-// The next three show what NOTES.md's open questions cost.
+// The next two show what it costs that restarts aren't announced.
 test "a restart that isn't seen can give an old position a new correction with the same tick" {
   fixes = fixes_of([position(2, 100), position(0), position(1), correction(2, [], 7), position(2)])
   expect fixes.map(fix => fix.east_cm()) == [107]
@@ -102,15 +107,16 @@ test "a replay of three ticks is taken for a restart, so ticks get a second fix"
   expect stamps_of([3, 4, 1, 2, 3, 4]) == [(0, 3), (0, 4), (1, 3), (1, 4)]
 }
 
-test "there's no fix while another kind of message keeps ahead of the positions" {
+test "every position gets its fix while another kind of message keeps ahead of them" {
   lead: Tick = each(1, 900)
   var grouper = Grouper.new()
   for tick in 0..50 {
-    expect grouper.add(correction(u32(tick) + lead, [])) is none
+    closed = grouper.add(correction(u32(tick) + lead, []))
+    expect closed?.tick == u32.of(tick - 1) and closed?.offset is none
     expect grouper.add(position(u32(tick))) is none
   }
 
-  expect grouper.flush() is none and grouper.late_messages == 50
+  expect grouper.flush()?.tick == 49 and grouper.late_messages == 0
 }
 
 test "it agrees with the plain grouper, whatever ticks do and whenever it's flushed" (seed: u64) {

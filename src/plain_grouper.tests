@@ -7,66 +7,84 @@ import ./message { Message, Offset, Position, Tick }
 // `ready` has an item for each input: the fix that it gave rise to, if any.
 pub data Grouping { ready: List<Fix?>, late_messages: Int }
 
-// The inputs from `start` on, until the next stretch starts, come while this is the newest tick.
+// The position at `start` begins this tick, which is the newest until the next stretch starts.
 data Stretch { run: Int, tick: Tick, start: Size }
 
 // A none stands for a flush.
 pub fn group(inputs: [Message?]) -> Grouping {
-  var ready = List<Fix?>.filled(inputs.size, none), in_time = 0
+  var ready = List<Fix?>.filled(inputs.size, none), not_late = 0
   stretches = stretches_in(inputs)
+  var early = parts_among(inputs[..stretches.first()?.start else inputs.size])
   for index, stretch in stretches {
+    not_late += early.size
     end = stretches.get(index + 1)?.start else inputs.size
-    var parts = List<Message>()
+    var parts = still_waiting(early).filter(message => message.tick == stretch.tick)
     for at in stretch.start..min(end + 1, inputs.size) {
+      is_closed =
+        at == end or inputs[at] is none or (inputs[at] is some(next) and next.tick > stretch.tick)
       if inputs[at] is some(message)
           and at < end
           and message.tick == stretch.tick
           and is_part(message) {
         parts.push(message)
-        in_time += 1
+        not_late += 1
       }
 
-      fix = fix_of(stretch, parts) else continue
-      if at == end or inputs[at] is none or (fix.offset is not none and fix.quality is not none) {
+      fix = fix_of(stretch, parts) else panic("a stretch starts with its position")
+      if is_closed or (fix.offset is not none and fix.quality is not none) {
+        if ready[at] is not none { panic("two fixes are due at once") }
         ready[at] = fix
         break
       }
     }
+
+    early = parts_among(inputs[stretch.start..end]).filter(message => message.tick > stretch.tick)
   }
 
-  all_parts = inputs.count(input => input is some(message) and is_part(message))
-  Grouping { ready, late_messages: all_parts - in_time }
+  Grouping { ready, late_messages: parts_among(inputs).size - not_late - early.size }
 }
 
+// It only looks at the positions.
 fn stretches_in(inputs: [Message?]) -> List<Stretch> {
-  var stretches: List<Stretch> = [Stretch { run: 0, tick: 0, start: 0 }]
+  var stretches = List<Stretch>(), late_ticks = List<Tick>()
   for start, input in inputs {
     message = input else continue
-    newest = stretches[stretches.size - 1]
-    if message.tick > newest.tick {
-      stretches.push(Stretch { run: newest.run, tick: message.tick, start })
-    } else if ends_in_a_restart(inputs[newest.start..=start], newest.tick) {
-      stretches.push(Stretch { run: newest.run + 1, tick: message.tick, start })
+    if message.body is not :position(_) { continue }
+    tick = message.tick
+    newest = stretches.last() else {
+      stretches.push(Stretch { run: 0, tick, start })
+      continue
+    }
+
+    if tick < newest.tick { late_ticks.push(tick) } else { late_ticks.clear() }
+    late_ticks.dedup()
+    if tick > newest.tick {
+      stretches.push(Stretch { run: newest.run, tick, start })
+    } else if late_ticks.size >= 3 and late_ticks.last_items(3).is_sorted() {
+      stretches.push(Stretch { run: newest.run + 1, tick, start })
+      late_ticks.clear()
     }
   }
 
   stretches
 }
 
-// Whether the last three different positions rose, with only earlier ticks since the first of them.
-fn ends_in_a_restart(inputs: [Message?], newest_tick: Tick) -> Bool {
-  var ticks = List<Tick>()
-  for input in inputs {
-    message = input else continue
-    if message.tick >= newest_tick {
-      ticks.clear()
-    } else if message.body is :position(_) {
-      ticks.push(message.tick)
-    }
+// The early parts that no part of the same kind, with a different tick, has come after.
+fn still_waiting(early: [Message]) -> List<Message> {
+  var waiting = List<Message>()
+  for at, message in early {
+    is_replaced = early[at..].any(
+      later => (later.body is :sentence(_)) == (message.body is :sentence(_))
+        and later.tick != message.tick
+    )
+    if not is_replaced { waiting.push(message) }
   }
 
-  ticks.dedup()
-  ticks.size >= 3 and ticks.last_items(3).is_sorted()
+  waiting
+}
+
+fn parts_among(inputs: [Message?]) -> List<Message> {
+  inputs.filter_map(input => input).filter(is_part)
 }
 
 fn fix_of(stretch: Stretch, parts: [Message]) -> Fix? {

@@ -3,7 +3,7 @@
 
 import ./fix { Fix, Part, carries }
 import ./message { Message, Position, Tick }
-import ./timeline { timeline_of }
+import ./timeline { Timeline, timeline_of }
 
 // Each part of a fix came in a message with that fix's tick.
 pub spec fn no_fix_mixes_ticks(heard: [Message], fixes: [Fix]) -> Bool {
@@ -86,13 +86,21 @@ pub spec fn placings_due(positions: [Message]) -> [Placing] {
   was = timeline_of(earlier)
   now = was.followed_by(last)
   if was.measured() is not none and now.tick == was.tick { return placings_due(earlier) }
-  placings_due(earlier) + [Placing { run: now.run, tick: now.tick, measured: now.measured() }]
+  placings_due(earlier) + [placing_of(now)]
+}
+
+pub spec fn placing_of(now: Timeline) -> Placing {
+  Placing { run: now.run, tick: now.tick, measured: now.measured() }
 }
 
 // The rest of this file is only for the proofs.
 
 proof fn parts_were_sent(heard: [Message]) {
-  claim every part in timeline_of(heard).parts { was_sent(heard, timeline_of(heard).tick, part) }
+  spec now = timeline_of(heard)
+
+  claim every part in now.parts { was_sent(heard, now.tick, part) }
+  claim if now.early_offset is some(early) { was_sent(heard, early.tick, :offset(early.part)) }
+  claim if now.early_quality is some(early) { was_sent(heard, early.tick, :quality(early.part)) }
 
   if heard.size > 0 { parts_were_sent(heard[..heard.size - 1]) }
 }
@@ -133,19 +141,57 @@ pub proof fn closed_ticks_keep_their_fixes(
   claim no_closed_tick_lacks_a_fix(heard + [message], fixes + ready)
 }
 
-pub proof fn ticks_that_never_went_back_are_in_time(heard: [Message]) {
+pub proof fn positions_that_never_went_back_are_in_time(heard: [Message]) {
   claim every at, message in heard {
-    if every earlier in heard[..at] { earlier.tick <= message.tick } {
-      timeline_of(heard[..at + 1]).tick == message.tick
+    if message.body is :position(_) and no_position_is_after(heard[..at], message.tick) {
+      is_position_in_time(heard, at)
     }
   } by {
-    newest_tick_was_heard(heard[..at])
+    newest_tick_was_a_position(heard[..at])
   }
 }
 
-proof fn newest_tick_was_heard(heard: [Message]) {
-  claim timeline_of(heard).tick == 0
-    or any message in heard { message.tick == timeline_of(heard).tick }
+proof fn newest_tick_was_a_position(heard: [Message]) {
+  claim timeline_of(heard).tick == 0 or any message in heard {
+    message.body is :position(_) and message.tick == timeline_of(heard).tick
+  }
 
-  if heard.size > 0 { newest_tick_was_heard(heard[..heard.size - 1]) }
+  if heard.size > 0 { newest_tick_was_a_position(heard[..heard.size - 1]) }
+}
+
+// Leaving out the corrections and sentences changes nothing that a position's fate depends on.
+proof fn positions_keep_their_course(heard: [Message]) {
+  spec all = timeline_of(heard)
+  spec alone = timeline_of(positions_in(heard))
+
+  claim all.run == alone.run and all.tick == alone.tick and all.late_ticks == alone.late_ticks
+  claim all.measured() == alone.measured()
+
+  last = heard.last() else return
+  earlier = heard[..heard.size - 1]
+  positions_keep_their_course(earlier)
+  prove heard == earlier + [last]
+  prove positions_in(heard)
+    == positions_in(earlier) + if last.body is :position(_) { [last] } else { [] }
+  prove last.body is not :position(_)
+    or alone == timeline_of(positions_in(earlier)).followed_by(last)
+  timeline.first_parts_stay(timeline_of(earlier), last)
+  timeline.first_parts_stay(timeline_of(positions_in(earlier)), last)
+}
+
+pub proof fn a_tick_that_begins_is_due(heard: [Message], message: Message) {
+  spec was = timeline_of(heard)
+  spec now = was.followed_by(message)
+
+  claim placings_due(positions_in(heard + [message]))
+    == placings_due(positions_in(heard))
+      + if was.begins_a_tick(message) { [placing_of(now)] } else { [] }
+
+  positions = positions_in(heard)
+  positions_keep_their_course(heard)
+  timeline.first_parts_stay(was, message)
+  timeline.first_parts_stay(timeline_of(positions), message)
+  prove positions_in(heard + [message])
+    == positions + if message.body is :position(_) { [message] } else { [] }
+  prove (positions + [message])[..positions.size] == positions
 }

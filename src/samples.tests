@@ -14,10 +14,11 @@ pub fn correction(tick: Tick, station_data: [u8], east_cm: i16 = -30) -> Message
   Message { tick, body: :correction(Correction { offset, station_data }) }
 }
 
-// What a receiver might say whose ticks repeat, straggle, jump, wrap and start over. A none is a
-// pause, at which its reader flushes.
+// What a receiver might say whose ticks repeat, straggle, run ahead, jump, wrap and start over. A
+// none is a pause, at which its reader flushes.
 pub fn erratic_inputs(edit rng: random.Rng) -> List<Message?> {
   var inputs = List<Message?>(), now: Tick = 0
+  runs_ahead = rng.chance(0.5)
   for _ in 0..rng.below(150) {
     match rng.below(30) {
       0..=8 => now +%= 1
@@ -26,7 +27,12 @@ pub fn erratic_inputs(edit rng: random.Rng) -> List<Message?> {
       else => {}
     }
 
-    tick = if rng.chance(0.15) { now -% u32(rng.below(4)) } else { now }
+    tick = match rng.below(20) {
+      0..=2 => now -% u32(rng.below(4))
+      3..=6 if runs_ahead => now +% u32(rng.below(4))
+      else => now
+    }
+
     inputs.push(match rng.below(10) {
       0..=3 => position(tick, i32(rng.below(1000)))
       4 | 5 => correction(tick, "$#%", i16(rng.below(1000)))

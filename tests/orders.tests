@@ -96,3 +96,27 @@ test "a position that begins a tick drops the waiting parts of other ticks" {
 test "a part is late once a message with a later tick has sent its fix on" {
   expect outcome("P10 S11 C10 P11") == ("P10 S11 [10] C10 P11 flush [11 S]", 1)
 }
+
+test "tick 0 is only the newest once its position has come" {
+  expect outcome("C0 S0 P0") == ("C0 S0 P0 [0 C:1 S] flush", 0)
+  expect outcome("C0 C1 P0") == ("C0 C1 P0 flush [0]", 0)
+}
+
+test "a late part doesn't disturb one that's waiting, and nor does a position that begins no tick" {
+  expect outcome("P10 C11:3 C10 C9 P9 P10 P11")
+    == ("P10 C11:3 [10] C10 C9 P9 P10 P11 flush [11 C:3]", 4)
+}
+
+test "a restart drops the parts that were waiting in the old run" {
+  expect outcome("P3 C4 S4 P0 P1 P2 P4")
+    == ("P3 C4 [3] S4 P0 P1 P2 P4 [2 in run 1] flush [4 in run 1]", 2)
+}
+
+test "the orders in README.md give the fixes that it says" {
+  expect outcome("P10 S10 C10") == ("P10 S10 C10 [10 C:1 S] flush", 0)
+  expect outcome("P10 flush C10") == ("P10 flush [10] C10 flush", 1)
+  expect outcome("P10 S11 C10") == ("P10 S11 [10] C10 flush", 1)
+  expect outcome("P9 C10 S9 P10") == ("P9 C10 [9] S9 P10 flush [10 C:1]", 1)
+  expect outcome("C10 P9 P10") == ("C10 P9 P10 [9] flush [10]", 0)
+  expect outcome("P9 C10 C11 P10") == ("P9 C10 [9] C11 P10 flush [10]", 0)
+}
