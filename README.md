@@ -101,7 +101,7 @@ These are nanoseconds a byte on one Xeon core, over 150 MB, which is about a day
 - Which positions get a fix, and in which run, depends only on the positions. By the next flush, the fixes are those that the positions alone would give, apart from their corrections and `SAT` sentences.
 - By then, there's a fix for the tick of every position that came in time. That includes every position whose tick is no lower than any earlier position's.
 - A `Grouper` gives each fix as soon as it has all three parts, or a message with a later tick arrives, or a run begins, or it's flushed. The fix has the first part of each kind that waited for its position or came after it, by the rules in NOTES.md. A message that's late by those rules adds one to its count, and no other does.
-- A `Sorter` gives its grouper every message, and reports every fix. It only flushes its grouper when you flush, after the messages that were held up.
+- A `Sorter` gives its grouper every message, reports every fix, and returns that count from `late_messages()`. It only flushes its grouper when you flush, after the messages that were held up.
 
 **Work and crashes**
 - A push or a flush works out at most one CRC, of under 1 KB, for each byte that it counts. It looks at no more than one candidate for each of those bytes, plus two for each push.
@@ -121,7 +121,7 @@ These are nanoseconds a byte on one Xeon core, over 150 MB, which is about a day
 
 ## What's only tested
 - The time per byte, since the proofs count looks and CRCs, and not searching or copying. test/hostile_streams.stet fails if any of the benchmark's streams costs more per byte than ten CRCs of 1 KB. The dearest costs about one.
-- That a `Sorter` reports each fix at the right place among the messages, and what its `late_messages()` returns. Both are compared with a plain model, on ticks that repeat, straggle, run ahead, wrap and start over.
+- That a `Sorter` reports each fix at the right place among the messages. It's compared with a plain model, on ticks that repeat, straggle, run ahead, wrap and start over.
 - That a stream whose ticks never go back gives each fix every part of its tick that came in time, and the table of orders above. The proofs cover the rules that those follow from.
 - That a flipped bit in a frame makes it a false start, and that a frame which lost its end isn't completed by the next one. Those are tried on samples. About one cut in four billion is completed, and NOTES.md has an example.
 - The exact count of false starts, the reason that `encode` gives for a refusal, and a fix's `east_cm()` and `north_cm()`.

@@ -74,13 +74,22 @@ fn report_with_fix(found: Message, edit groups: Grouper, report: fn(Event)) {
   if groups.add(found) is some(ready) { report(:fix(ready)) }
 }
 
-pub fn Sorter.counts(self) -> Counts { @scanner.counts }
+pub fn Sorter.counts(self) -> Counts {
+  claim result == @scanner.counts
+
+  @scanner.counts
+}
 
 // The bytes that have been pushed, but can't be counted as a message or as noise yet.
 pub fn Sorter.held_bytes(self) -> Int { @scanner.held_bytes }
 
 // The positions, corrections and SAT sentences that were reported, but came too late for a fix.
-pub fn Sorter.late_messages(self) -> Int { @grouper.late_messages }
+pub fn Sorter.late_messages(self) -> Int {
+  // Grouper.add claims that each late message adds one to this, and that no other does.
+  claim result == @grouper.late_messages
+
+  @grouper.late_messages
+}
 
 // Returns the bytes that a receiver would send for a message.
 pub fn encode(outgoing: Message) -> List<u8> fails Unencodable { frame.encode(outgoing) }

@@ -120,3 +120,9 @@ test "the orders in README.md give the fixes that it says" {
   expect outcome("C10 P9 P10") == ("C10 P9 P10 [9] flush [10]", 0)
   expect outcome("P9 C10 C11 P10") == ("P9 C10 [9] C11 P10 flush [10]", 0)
 }
+
+test "every late message is counted, however many there are" {
+  many = each(300, 70_000)
+  script = "P1000" + " C5".repeat(many)
+  expect outcome(script) == ("{script} flush [1000]", many)
+}
