@@ -1,12 +1,10 @@
 # Notes
 
 ## Open questions
-- **What if a false start passes its check?** Nothing on the wire tells it from a real message, so it counts as one, and what lies inside it is its data. Every format has a 32-bit check, so noise manages that about once in four billion well-formed false starts. Someone who forges a check can do it at will. For example, a sentence that's cut off after `$000620F9,SAT,5,909` swallows any short sentence that comes next. The alternative is that an inner frame always wins. Then no intact message would be lost to one that began before it, but no message could carry a whole frame, and one with a marker in its data could be held up.
-- **Can ticks go back?** SPEC.md doesn't say. If they never could, a receiver's restart, or one stray tick from the far future, would silence the box for good. So three late positions in a row, with rising ticks, begin a new *run*, and "one fix per tick" holds within a run. A replay of three old ticks looks just like a restart, and is taken for one, so the box gets old positions as new fixes. A damaged correction that carried three old positions does the same. The alternative is that the caller, or a message of the receiver's, announces each restart.
-- **What are the formats?** SPEC.md only calls them invented. README.md has the ones chosen here, and their sizes set the size of the window.
+None.
 
 ## Rules that must always hold
-1. A false start never costs an intact message that began inside it.
+1. A false start never costs an intact message that began inside it, unless it passes its check. Then it's a message, and what's inside it is its data.
 2. Every byte is counted once, as part of a message or as noise.
 3. A fix never combines messages stamped with different ticks.
 4. A tick whose position arrives in time gets one fix, and never a second in the same run.
@@ -16,6 +14,7 @@
 
 ## Other rules
 A *part* is a correction or a well-formed SAT sentence.
+- The formats, and their limits, are those in README.md.
 - A whole frame inside an intact correction's data is only data. If the correction is damaged, the inner frame is delivered.
 - Every intact message is reported, even one that's late, repeated or of no use to a fix.
 - If a tick has two messages of one kind, its fix uses the first that wasn't dropped or replaced.
@@ -23,6 +22,7 @@ A *part* is a correction or a well-formed SAT sentence.
 - Any message with a later tick sends the newest tick's fix on, even a sentence that isn't a part. A part for an earlier tick than the newest, or whose fix has gone, is counted as late.
 - A part for a later tick than the newest, or that comes before any position, waits. One correction and one SAT sentence can wait. Another early part of the same kind takes its place if its tick is different, and if it's the same, the first stays. A late part takes nothing's place.
 - The next position that begins a tick takes the waiting parts that have its tick, and drops the others. A flush drops none, and nor does a position that begins no tick. A part that's dropped or replaced isn't counted as late.
+- Restarts aren't announced. Three late positions in a row, with rising ticks, begin a new *run* at the third. A replay of three old positions counts as a restart too.
 - A restart, or a tick count that wraps, costs the fixes of the first two positions that arrive after it, and so does a stray position from the far future. The third's fix lacks whatever came before its position.
 - A restart can't be seen if the ticks reach the old one before three positions have arrived, as they always do from tick 2 or earlier. The run goes on, and fixes resume there. If the old tick was still open, or a part was waiting, a fix can have messages from both sides of the restart.
 - A row of rising late positions isn't broken by a flush, a repeated position, or any correction or sentence. A position for the newest tick or a later one breaks it.

@@ -38,9 +38,9 @@ tick 7 is at 1200, -300
 | `held_bytes()` | The bytes that aren't counted yet, which are under 1,024. |
 | `late_messages()` | The messages that came too late for their tick's fix. |
 
-A fix has its tick's position, and the same tick's correction and `SAT` sentence if they arrived. It's reported once it has all three, or any message with a later tick arrives, or you flush. A tick with no position has no fix. The sorter's halves, `Scanner` and `Grouper`, can also be used alone.
+A fix has its tick's position, and the same tick's correction and `SAT` sentence if they arrived in time. It's reported once it has all three, or any message with a later tick arrives, or you flush. A tick with no position has no fix. The sorter's halves, `Scanner` and `Grouper`, can also be used alone.
 
-Only positions decide which tick is the newest, so no correction or sentence can cost a position its fix. A position that comes after one with a later tick is late, and gets no fix unless it shows a restart (NOTES.md). So if fixes stop coming, look at `late_messages()`.
+Only positions decide which tick is the newest, so no correction or sentence can cost a position its fix. A position that comes after one with a later tick is late, and gets no fix unless it shows a restart (see Limits). So if fixes stop coming, look at `late_messages()`.
 
 ## Which orders give corrected fixes
 While ticks never go back, each tick's messages can come in any order, and its correction is used unless you flush between the position and it. In general, it depends on where the correction falls. `P10` is the position for tick 10, `C10` its correction and `S10` its `SAT` sentence.
@@ -73,6 +73,12 @@ demo/ is a sightseeing bus's commentary box, with a simulated receiver that dama
 - Binary numbers are little-endian. A binary check is five bytes of seven bits each, lowest first, with their top bits set.
 - Each check is the CRC-32C of all the frame's bytes before it. It can't hold a start marker, so a frame that lost its last byte can't borrow one from the next message.
 
+## Limits
+- **A false start that passes its check is a message,** and what's inside it is its data, since nothing on the wire tells it from a real one. Noise manages that about once in four billion well-formed false starts, and someone who forges a check can do it at will. For example, a sentence that's cut off after `$000620F9,SAT,5,909` swallows any short sentence that comes next.
+- **Restarts aren't announced.** Three late positions in a row, with rising ticks, begin a new run, which a fix's `run` counts. The first two get no fix, and one stray position from the far future costs the same two. A restart goes unseen if the ticks reach the old one before three positions have come, and then a fix can join messages with the same tick from both sides of it.
+- **A replay of three old positions counts as a restart,** even from inside a damaged correction. Old positions then come as fixes of a new run.
+- **Only the three formats above are read,** and anything else is noise. A sentence holds at most 100 characters, and a correction 1,008 bytes of station data, so no frame is over 1,024 bytes.
+
 ## Speed
 These are nanoseconds a byte on one Xeon core, over 150 MB, which is about a day of the demo's receiver. They come from bench/main.stet, and vary by about a third from run to run.
 
@@ -91,7 +97,7 @@ These are nanoseconds a byte on one Xeon core, over 150 MB, which is about a day
 
 **Messages** (src/reading.stet, and `sort_all` and `sort_next` in proved.stet). A stream here is all that's pushed up to a flush, from the start or from the flush before.
 - The same messages are reported, however the stream is cut into chunks.
-- A false start never costs an intact message. Every intact frame in the stream is reported, unless it begins inside another intact frame. A false start that passes its check counts as one of those (NOTES.md).
+- A false start never costs an intact message. Every intact frame in the stream is reported, unless it begins inside another intact frame. A false start that passes its check counts as one of those (see Limits).
 - Each message that's reported has its own intact frame in the stream, and they come in that order.
 - Every byte is counted once. Message bytes are the sizes of the reported frames, and noise bytes are all the rest.
 
@@ -123,6 +129,6 @@ These are nanoseconds a byte on one Xeon core, over 150 MB, which is about a day
 - The time per byte, since the proofs count looks and CRCs, and not searching or copying. test/hostile_streams.stet fails if any of the benchmark's streams costs more per byte than ten CRCs of 1 KB. The dearest costs about one.
 - That a `Sorter` reports each fix at the right place among the messages. It's compared with a plain model, on ticks that repeat, straggle, run ahead, wrap and start over.
 - That a stream whose ticks never go back gives each fix every part of its tick that came in time, and the table of orders above. The proofs cover the rules that those follow from.
-- That a flipped bit in a frame makes it a false start, and that a frame which lost its end isn't completed by the next one. Those are tried on samples. About one cut in four billion is completed, and NOTES.md has an example.
+- That a flipped bit in a frame makes it a false start, and that a frame which lost its end isn't completed by the next one. Those are tried on samples. About one cut in four billion is completed, as in the example under Limits.
 - The exact count of false starts, the reason that `encode` gives for a refusal, and a fix's `east_cm()` and `north_cm()`.
 - The built program as a whole, on a day of simulated tours.

@@ -71,7 +71,7 @@ test "a cut frame is a message if the static after it happens to restore its end
   expect scanned.frames == [sent] and scanned.counts.noise_bytes == 3
 }
 
-// NOTES.md has this as an open question. A CRC of 0 so far leaves the next sentence's check right.
+// README.md gives this as a limit. A CRC of 0 so far leaves the next sentence's check right.
 test "a cut sentence whose CRC happens to be 0 makes one intact sentence with the next" {
   wire = concat(["$000620F9,SAT,5,909", encode(sentence(0x6_20f9, "LOG,hello"))])
   expect wire == encode(sentence(0x6_20f9, "SAT,5,909$000620F9,LOG,hello"))
