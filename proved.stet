@@ -121,7 +121,6 @@ pub fn sort_next(edit sorter: Sorter, chunks: [[u8]], edit reported: Reported) {
       == earlier_bytes + chunks[..done].sum(each => each.size)
 
     push_reports(edit sorter, chunk, edit reported)
-    prove joined(chunks[..done + 1]) == joined(chunks[..done]) + chunk
     proof reading.reading_resumes(joined(chunks[..done]), chunk, :may_continue)
   }
 
