@@ -61,17 +61,17 @@ pub fn Sorter.flush(edit self, report: fn(Event)) {
   claim before checksum.of(data) { data.size < 1024 } except [report]
 
   // Nor does a flush cost a fix the parts that a false start was holding up.
-  claim before Grouper.add(_, _) { Grouper.flush never called } except [report]
+  claim before Grouper.add(_, _, _) { Grouper.flush never called } except [report]
 
   @scanner.flush(found => report_with_fix(found, edit @grouper, report))
-  if @grouper.flush() is some(last) { report(:fix(last)) }
+  @grouper.flush(ready => report(:fix(ready)))
 }
 
 fn report_with_fix(found: Message, edit groups: Grouper, report: fn(Event)) {
   claim groups.heard == old groups.heard + [found]
 
   report(:message(found))
-  if groups.add(found) is some(ready) { report(:fix(ready)) }
+  groups.add(found, ready => report(:fix(ready)))
 }
 
 pub fn Sorter.counts(self) -> Counts {

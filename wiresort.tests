@@ -94,7 +94,7 @@ test "each fix follows the message or flush that it's due at, whatever ticks do"
   var expected = List<Kept>()
   for at, input in arrived {
     if input is some(found) { expected.push(:frame(encode(found))) }
-    if plain.ready[at] is some(ready) { expected.push(:fix(ready)) }
+    for ready in plain.ready[at] { expected.push(:fix(ready)) }
   }
 
   var sorter = Sorter.new(), events = List<Kept>()

@@ -14,7 +14,7 @@ pub type Grouper {
   late_streak: LateStreak = LateStreak {},
   // The positions, corrections and SAT sentences that came after their tick was closed.
   pub readonly late_messages: Int = 0,
-  // All the messages that it has been given, and the fixes that it has returned. They're only for
+  // All the messages that it has been given, and the fixes that it has reported. They're only for
   // claims.
   pub readonly heard: ProofOnly<List<Message>> = proof_only([]),
   pub readonly fixes: ProofOnly<List<Fix>> = proof_only([]),
@@ -63,9 +63,21 @@ type LateStreak { length: StreakLength = 0, last_tick: Tick = 0 }
 
 pub fn Grouper.new() -> Grouper { Grouper {} }
 
-// Takes the next message, and returns a fix if that completes its own tick or closes an earlier
-// one.
-pub fn Grouper.add(edit self, message: Message) -> Fix? {
+// Takes the next message, and reports each fix that it releases.
+pub fn Grouper.add(edit self, message: Message, report: fn(Fix)) {
+  claim @heard == old @heard + [message]
+
+  if @take_in(message) is some(ready) { report(ready) }
+}
+
+// Reports every fix that's held, without waiting for the rest of its messages. The parts that are
+// waiting for a position go on waiting.
+pub fn Grouper.flush(edit self, report: fn(Fix)) {
+  if @release_all() is some(ready) { report(ready) }
+}
+
+// Returns a fix if the message completes its own tick or closes an earlier one.
+fn Grouper.take_in(edit self, message: Message) -> Fix? {
   spec was = timeline_of(old @heard)
   spec now = was.followed_by(message)
 
@@ -122,9 +134,7 @@ pub fn Grouper.add(edit self, message: Message) -> Fix? {
   ready
 }
 
-// Returns the newest tick's fix without waiting for the rest of its messages. The parts that are
-// waiting for a position go on waiting.
-pub fn Grouper.flush(edit self) -> Fix? {
+fn Grouper.release_all(edit self) -> Fix? {
   claim @heard == old @heard and @late_messages == old @late_messages
   claim @fixes == old @fixes + listed(result)
   claim (result is not none) == (old self).owes_a_fix() and not @owes_a_fix()

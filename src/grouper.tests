@@ -2,12 +2,27 @@ import random
 import ./plain_grouper
 import ./samples { correction, erratic_inputs, position, sentence }
 
-fn fixes_of(messages: [Message]) -> List<Fix> {
-  var grouper = Grouper.new()
-  var fixes = messages.filter_map(message => grouper.add(message))
-  if grouper.flush() is some(last) { fixes.push(last) }
+// Returns the fixes that are reported for a message, or for a flush if it's none.
+fn Grouper.given(edit self, input: Message?) -> List<Fix> {
+  var fixes = List<Fix>()
+  if input is some(message) {
+    @add(message, fix => fixes.push(fix))
+  } else {
+    @flush(fix => fixes.push(fix))
+  }
+
   fixes
 }
+
+fn Grouper.flushed(edit self) -> List<Fix> { @given(none) }
+
+fn fixes_of(messages: [Message]) -> List<Fix> {
+  var grouper = Grouper.new()
+  fixes = messages.flat_map(message => grouper.given(message))
+  fixes + grouper.flushed()
+}
+
+fn ticks_of(fixes: [Fix]) -> List<Tick> { fixes.map(fix => fix.tick) }
 
 // The run and the tick of each fix that comes from positions with these ticks.
 fn stamps_of(ticks: [Tick]) -> List<(Int, Tick)> {
@@ -17,11 +32,12 @@ fn stamps_of(ticks: [Tick]) -> List<(Int, Tick)> {
 test "a fix is ready as soon as it has all three parts, in any order" {
   var parts: List<Message> = [position(7), correction(7, []), sentence(7, "SAT,9,120")]
   var grouper = Grouper.new()
-  expect grouper.add(parts.remove(each(0..3))) is none
-  expect grouper.add(parts.remove(each(0..2))) is none
-  fix = try grouper.add(parts[0])
-  expect fix.tick == 7 and fix.east_cm() == 970 and fix.quality?.satellites == 9
-  expect grouper.flush() is none
+  expect grouper.given(parts.remove(each(0..3))).is_empty()
+  expect grouper.given(parts.remove(each(0..2))).is_empty()
+  ready = grouper.given(parts[0])
+  fix = try ready.first()
+  expect ticks_of(ready) == [7] and fix.east_cm() == 970 and fix.quality?.satellites == 9
+  expect grouper.flushed().is_empty()
 }
 
 test "a correction is never lent to the tick before or after" {
@@ -31,27 +47,27 @@ test "a correction is never lent to the tick before or after" {
 
 test "any sentence with a later tick closes the tick before" {
   var grouper = Grouper.new()
-  expect grouper.add(position(1)) is none
-  expect grouper.add(sentence(2, "LOG,tunnel"))?.tick == 1
+  expect grouper.given(position(1)).is_empty()
+  expect ticks_of(grouper.given(sentence(2, "LOG,tunnel"))) == [1]
 }
 
 test "parts that come after their tick is closed are counted as late" {
   var grouper = Grouper.new()
-  _ = grouper.add(position(5))
-  expect grouper.flush()?.tick == 5
+  _ = grouper.given(position(5))
+  expect ticks_of(grouper.flushed()) == [5]
   for message in [position(5), correction(5, []), position(4), sentence(5, "LOG,hello")] {
-    expect grouper.add(message) is none
+    expect grouper.given(message).is_empty()
   }
 
-  expect grouper.late_messages == 3 and grouper.flush() is none
+  expect grouper.late_messages == 3 and grouper.flushed().is_empty()
 }
 
 test "a flush leaves a part waiting for its position" {
   var grouper = Grouper.new()
-  _ = grouper.add(correction(5, []))
-  expect grouper.flush() is none
-  _ = grouper.add(position(5))
-  expect (try grouper.flush()).east_cm() == 970
+  _ = grouper.given(correction(5, []))
+  expect grouper.flushed().is_empty()
+  _ = grouper.given(position(5))
+  expect grouper.flushed().map(fix => fix.east_cm()) == [970]
 }
 
 test "fixes resume after a restart, a wrap or a stray tick from the far future" {
@@ -84,12 +100,12 @@ test "a late streak outlasts flushes, corrections and sentences, but not a posit
 
   var grouper = Grouper.new()
   for tick in [u32(10), 1, 2] {
-    _ = grouper.add(position(tick))
-    _ = grouper.flush()
+    _ = grouper.given(position(tick))
+    _ = grouper.flushed()
   }
 
-  _ = grouper.add(position(3))
-  expect grouper.flush()?.run == 1
+  _ = grouper.given(position(3))
+  expect grouper.flushed().map(fix => fix.run) == [1]
 }
 
 // There's no room below the old tick for three rising ones.
@@ -111,19 +127,19 @@ test "every position gets its fix while another kind of message keeps ahead of t
   lead: Tick = each(1, 900)
   var grouper = Grouper.new()
   for tick in 0..50 {
-    closed = grouper.add(correction(u32(tick) + lead, []))
-    expect closed?.tick == u32.of(tick - 1) and closed?.offset is none
-    expect grouper.add(position(u32(tick))) is none
+    closed = grouper.given(correction(u32(tick) + lead, []))
+    expect closed.size == min(tick, 1)
+    expect closed.all(fix => fix.tick == tick - 1 and fix.offset is none)
+    expect grouper.given(position(u32(tick))).is_empty()
   }
 
-  expect grouper.flush()?.tick == 49 and grouper.late_messages == 0
+  expect ticks_of(grouper.flushed()) == [49] and grouper.late_messages == 0
 }
 
 test "it agrees with the plain grouper, whatever ticks do and whenever it's flushed" (seed: u64) {
   var rng = random.new(seed), grouper = Grouper.new()
   inputs = erratic_inputs(edit rng)
-  ready =
-    inputs.map(input => if input is some(message) { grouper.add(message) } else { grouper.flush() })
+  ready = inputs.map(input => grouper.given(input))
   expect plain_grouper.group(inputs)
     == plain_grouper.Grouping { ready, late_messages: grouper.late_messages }
 }
@@ -131,12 +147,7 @@ test "it agrees with the plain grouper, whatever ticks do and whenever it's flus
 test "no correction, sentence or flush changes which positions get a fix, or the run" (seed: u64) {
   var rng = random.new(seed), grouper = Grouper.new()
   inputs = erratic_inputs(edit rng) + [none]
-  fixes = inputs.filter_map(input => if input is some(message) {
-    grouper.add(message)
-  } else {
-    grouper.flush()
-  })
-
+  fixes = inputs.flat_map(input => grouper.given(input))
   positions = inputs.filter_map(input => input).filter(message => message.body is :position(_))
   expect fixes.map(fix => Fix { ..fix, offset: none, quality: none }) == fixes_of(positions)
 }
@@ -144,7 +155,7 @@ test "no correction, sentence or flush changes which positions get a fix, or the
 test "the erratic receiver does restart, and does send complete ticks" {
   var rng = random.new(1), fixes = List<Fix>()
   for _ in 0..20 {
-    fixes.extend(plain_grouper.group(erratic_inputs(edit rng)).ready.filter_map(fix => fix))
+    fixes.extend(plain_grouper.group(erratic_inputs(edit rng)).ready.flat_map(ready => ready))
   }
 
   expect fixes.count(fix => fix.run > 0) > 20
@@ -186,8 +197,8 @@ test "when ticks never go back, each that has a position gets one fix, of its fi
       if input is none or begun < tick or is_complete { due.push(fix) }
     }
 
-    ready = if input is some(message) { grouper.add(message) } else { grouper.flush() }
-    expect due.size <= 1 and ready == due.first() and grouper.late_messages == late_messages
+    ready = grouper.given(input)
+    expect due.size <= 1 and ready == due and grouper.late_messages == late_messages
     fixes.extend(due)
   }
 }

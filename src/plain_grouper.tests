@@ -4,15 +4,15 @@
 import ./fix { Fix, Quality }
 import ./message { Message, Offset, Position, Tick }
 
-// `ready` has an item for each input: the fix that it gave rise to, if any.
-pub data Grouping { ready: List<Fix?>, late_messages: Int }
+// `ready` has an item for each input: the fixes that it released.
+pub data Grouping { ready: List<List<Fix>>, late_messages: Int }
 
 // The position at `start` begins this tick, which is the newest until the next stretch starts.
 data Stretch { run: Int, tick: Tick, start: Size }
 
 // A none stands for a flush.
 pub fn group(inputs: [Message?]) -> Grouping {
-  var ready = List<Fix?>.filled(inputs.size, none), not_late = 0
+  var ready = List<List<Fix>>.filled(inputs.size, []), not_late = 0
   stretches = stretches_in(inputs)
   var early = parts_among(inputs[..stretches.first()?.start else inputs.size])
   for index, stretch in stretches {
@@ -32,8 +32,7 @@ pub fn group(inputs: [Message?]) -> Grouping {
 
       fix = fix_of(stretch, parts) else panic("a stretch starts with its position")
       if is_closed or (fix.offset is not none and fix.quality is not none) {
-        if ready[at] is not none { panic("two fixes are due at once") }
-        ready[at] = fix
+        ready[at].push(fix)
         break
       }
     }

@@ -42,16 +42,14 @@ fn outcome(script: Str) -> (Text, Int) {
   var sorter = Sorter.new(), sorted = List<Text>(), grouper = Grouper.new(), grouped = List<Text>()
   for word in "{script} flush".words() {
     grouped.push(word)
-    ready = if word == "flush" {
+    if word == "flush" {
       sorted.push(word)
       sorter.flush(event => note(event, word, edit sorted))
-      grouper.flush()
+      grouper.flush(fix => grouped.push(label(fix)))
     } else {
       sorter.push(wiresort.encode(message_for(word)), event => note(event, word, edit sorted))
-      grouper.add(message_for(word))
+      grouper.add(message_for(word), fix => grouped.push(label(fix)))
     }
-
-    if ready is some(fix) { grouped.push(label(fix)) }
   }
 
   expect sorted == grouped and sorter.late_messages() == grouper.late_messages
