@@ -15,6 +15,7 @@ import ./src/grouper
 import ./src/message
 import ./src/promises
 import ./src/scanner
+import ./src/spread
 
 pub type Tick = message.Tick
 pub type Message = message.Message
@@ -28,14 +29,21 @@ pub type Counts = scanner.Counts
 pub type Grouper = grouper.Grouper
 pub type Fix = fix.Fix
 pub type Quality = fix.Quality
+pub type Spread = spread.Spread
 
-// A fix comes just after the message that completed it, had a later tick or began a new run.
+// A fix comes just after the message that released it. One message can release several.
 pub type Event = message(Message) | fix(Fix)
 
 // The laws in proved.stet read these fields.
 pub type Sorter { internal readonly scanner: Scanner, internal readonly grouper: Grouper }
 
-pub fn Sorter.new() -> Sorter { Sorter { scanner: Scanner.new(), grouper: Grouper.new() } }
+// The spread is how many ticks, from 0 to 20, a fix's parts may be out of step with its position.
+// For a number that comes from outside, use `Spread.of`, which returns none for any other.
+pub fn Sorter.new(spread: Spread = 0) -> Sorter {
+  claim result.grouper.spread == spread
+
+  Sorter { scanner: Scanner.new(), grouper: Grouper.new(spread) }
+}
 
 // Takes the wire's next bytes, of any number, and reports each message and fix that's now ready.
 pub fn Sorter.push(edit self, chunk: [u8], report: fn(Event)) {
@@ -48,7 +56,7 @@ pub fn Sorter.push(edit self, chunk: [u8], report: fn(Event)) {
   // Where a chunk ends never costs a fix the parts that are still on their way.
   claim Grouper.flush never called except [report]
 
-  @scanner.push(chunk, found => report_with_fix(found, edit @grouper, report))
+  @scanner.push(chunk, found => report_with_fixes(found, edit @grouper, report))
 }
 
 // Reports all that's being held back. Call it when the stream ends or the wire falls quiet, and not
@@ -63,11 +71,11 @@ pub fn Sorter.flush(edit self, report: fn(Event)) {
   // Nor does a flush cost a fix the parts that a false start was holding up.
   claim before Grouper.add(_, _, _) { Grouper.flush never called } except [report]
 
-  @scanner.flush(found => report_with_fix(found, edit @grouper, report))
+  @scanner.flush(found => report_with_fixes(found, edit @grouper, report))
   @grouper.flush(ready => report(:fix(ready)))
 }
 
-fn report_with_fix(found: Message, edit groups: Grouper, report: fn(Event)) {
+fn report_with_fixes(found: Message, edit groups: Grouper, report: fn(Event)) {
   claim groups.heard == old groups.heard + [found]
 
   report(:message(found))
@@ -85,7 +93,7 @@ pub fn Sorter.held_bytes(self) -> Int { @scanner.held_bytes }
 
 // The positions, corrections and SAT sentences that were reported, but came too late for a fix.
 pub fn Sorter.late_messages(self) -> Int {
-  // Grouper.add claims that each late message adds one to this, and that no other does.
+  // The grouper claims that each late message adds one to this, and that no other does.
   claim result == @grouper.late_messages
 
   @grouper.late_messages

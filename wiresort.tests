@@ -76,11 +76,12 @@ fn kept(event: Event) -> Kept {
 }
 
 test "each fix follows the message or flush that it's due at, whatever ticks do" (seed: u64) {
+  spread: Spread = each(0, 2, 20)
   var rng = random.new(seed)
 
   // Some messages are cut short, and can hold up those after them until the next flush.
   var wires: List<List<u8>> = [[]], arrived = List<Message?>()
-  for input in erratic_inputs(edit rng) {
+  for input in erratic_inputs(edit rng, spread) {
     if input is some(outgoing) {
       if send(outgoing, edit wires[wires.size - 1], edit rng) { arrived.push(outgoing) }
     } else {
@@ -90,14 +91,14 @@ test "each fix follows the message or flush that it's due at, whatever ticks do"
   }
 
   arrived.push(none)
-  plain = plain_grouper.group(arrived)
+  plain = plain_grouper.group(arrived, spread)
   var expected = List<Kept>()
   for at, input in arrived {
     if input is some(found) { expected.push(:frame(encode(found))) }
     for ready in plain.ready[at] { expected.push(:fix(ready)) }
   }
 
-  var sorter = Sorter.new(), events = List<Kept>()
+  var sorter = Sorter.new(spread), events = List<Kept>()
   for wire in wires {
     for chunk in wire.chunks(1 + rng.below(100)) {
       sorter.push(chunk, event => events.push(kept(event)))

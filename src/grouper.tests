@@ -1,4 +1,5 @@
 import random
+import ./message { Position }
 import ./plain_grouper
 import ./samples { correction, erratic_inputs, position, sentence }
 
@@ -137,16 +138,18 @@ test "every position gets its fix while another kind of message keeps ahead of t
 }
 
 test "it agrees with the plain grouper, whatever ticks do and whenever it's flushed" (seed: u64) {
-  var rng = random.new(seed), grouper = Grouper.new()
-  inputs = erratic_inputs(edit rng)
+  spread: Spread = each(0, 1, 2, 5, 20)
+  var rng = random.new(seed), grouper = Grouper.new(spread)
+  inputs = erratic_inputs(edit rng, spread)
   ready = inputs.map(input => grouper.given(input))
-  expect plain_grouper.group(inputs)
+  expect plain_grouper.group(inputs, spread)
     == plain_grouper.Grouping { ready, late_messages: grouper.late_messages }
 }
 
-test "no correction, sentence or flush changes which positions get a fix, or the run" (seed: u64) {
-  var rng = random.new(seed), grouper = Grouper.new()
-  inputs = erratic_inputs(edit rng) + [none]
+test "no part, flush or spread changes which positions get a fix, or the run" (seed: u64) {
+  spread: Spread = each(0, 1, 5, 20)
+  var rng = random.new(seed), grouper = Grouper.new(spread)
+  inputs = erratic_inputs(edit rng, spread) + [none]
   fixes = inputs.flat_map(input => grouper.given(input))
   positions = inputs.filter_map(input => input).filter(message => message.body is :position(_))
   expect fixes.map(fix => Fix { ..fix, offset: none, quality: none }) == fixes_of(positions)
@@ -155,7 +158,7 @@ test "no correction, sentence or flush changes which positions get a fix, or the
 test "the erratic receiver does restart, and does send complete ticks" {
   var rng = random.new(1), fixes = List<Fix>()
   for _ in 0..20 {
-    fixes.extend(plain_grouper.group(erratic_inputs(edit rng)).ready.flat_map(ready => ready))
+    fixes.extend(plain_grouper.group(erratic_inputs(edit rng), 0).ready.flat_map(ready => ready))
   }
 
   expect fixes.count(fix => fix.run > 0) > 20

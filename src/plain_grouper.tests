@@ -11,32 +11,38 @@ pub data Grouping { ready: List<List<Fix>>, late_messages: Int }
 data Stretch { run: Int, tick: Tick, start: Size }
 
 // A none stands for a flush.
-pub fn group(inputs: [Message?]) -> Grouping {
-  var ready = List<List<Fix>>.filled(inputs.size, []), not_late = 0
+pub fn group(inputs: [Message?], spread: Int) -> Grouping {
+  var ready = List<List<Fix>>.filled(inputs.size, []), not_late = 0, earlier_fix_went_at = 0
   stretches = stretches_in(inputs)
   var early = parts_among(inputs[..stretches.first()?.start else inputs.size])
   for index, stretch in stretches {
     not_late += early.size
     end = stretches.get(index + 1)?.start else inputs.size
+    run_end = stretches.first_where(later => later.run > stretch.run)?.start else inputs.size
     var parts = still_waiting(early).filter(message => message.tick == stretch.tick)
-    for at in stretch.start..min(end + 1, inputs.size) {
-      is_closed =
-        at == end or inputs[at] is none or (inputs[at] is some(next) and next.tick > stretch.tick)
+    var went_at = inputs.size
+    for at in stretch.start..inputs.size {
+      is_forced = at == run_end
+        or inputs[at] is none
+        or (inputs[at] is some(next) and Int(next.tick) > Int(stretch.tick) + spread)
       if inputs[at] is some(message)
-          and at < end
           and message.tick == stretch.tick
-          and is_part(message) {
+          and is_part(message)
+          and (at < end or message.body is not :position(_)) {
         parts.push(message)
         not_late += 1
       }
 
       fix = fix_of(stretch, parts) else panic("a stretch starts with its position")
-      if is_closed or (fix.offset is not none and fix.quality is not none) {
+      is_complete = fix.offset is not none and fix.quality is not none
+      if is_forced or (is_complete and earlier_fix_went_at <= at) {
         ready[at].push(fix)
+        went_at = at
         break
       }
     }
 
+    earlier_fix_went_at = went_at
     early = parts_among(inputs[stretch.start..end]).filter(message => message.tick > stretch.tick)
   }
 

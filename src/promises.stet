@@ -1,5 +1,6 @@
-// What must always be true of the fixes that have come of some messages. Grouper claims the first
-// three, and sort_all in proved.stet claims them of what a Sorter reports.
+// What must always be true of the fixes that have come of some messages. Grouper claims them of
+// those that it has released or holds, and sort_all in proved.stet claims them of what a Sorter
+// reports.
 
 import ./fix { Fix, Part, carries }
 import ./message { Message, Position, Tick }
@@ -15,18 +16,6 @@ pub spec fn fixes_rise(fixes: [Fix]) -> Bool {
   every later in 0..fixes.size {
     every earlier in 0..later {
       fixes[earlier].is_before(fixes[later].run, fixes[later].tick)
-    }
-  }
-}
-
-// Each position that came in time has had a fix for its tick, unless that tick is still open.
-pub spec fn no_closed_tick_lacks_a_fix(heard: [Message], fixes: [Fix]) -> Bool {
-  now = timeline_of(heard)
-  every at in 0..heard.size {
-    then = timeline_of(heard[..at + 1])
-    if is_position_in_time(heard, at) {
-      (any fix in fixes { then.is_stamped_on(fix) })
-        or (then.run == now.run and then.tick == now.tick and now.measured() is not none)
     }
   }
 }
@@ -85,61 +74,15 @@ pub spec fn placings_due(positions: [Message]) -> [Placing] {
   earlier = positions[..positions.size - 1]
   was = timeline_of(earlier)
   now = was.followed_by(last)
-  if was.measured() is not none and now.tick == was.tick { return placings_due(earlier) }
+  if was.measured is not none and now.tick == was.tick { return placings_due(earlier) }
   placings_due(earlier) + [placing_of(now)]
 }
 
 pub spec fn placing_of(now: Timeline) -> Placing {
-  Placing { run: now.run, tick: now.tick, measured: now.measured() }
+  Placing { run: now.run, tick: now.tick, measured: now.measured }
 }
 
 // The rest of this file is only for the proofs.
-
-proof fn parts_were_sent(heard: [Message]) {
-  spec now = timeline_of(heard)
-
-  claim every part in now.parts { was_sent(heard, now.tick, part) }
-  claim if now.early_offset is some(early) { was_sent(heard, early.tick, :offset(early.part)) }
-  claim if now.early_quality is some(early) { was_sent(heard, early.tick, :quality(early.part)) }
-
-  if heard.size > 0 { parts_were_sent(heard[..heard.size - 1]) }
-}
-
-pub proof fn made_fixes_are_unmixed(heard: [Message], fix: Fix) {
-  claim if timeline_of(heard).makes(fix) { is_unmixed(heard, fix) }
-
-  parts_were_sent(heard)
-}
-
-pub proof fn fixes_stay_unmixed(heard: [Message], fixes: [Fix], message: Message, ready: [Fix]) {
-  require no_fix_mixes_ticks(heard, fixes)
-  require every fix in ready {
-    timeline_of(heard).makes(fix) or timeline_of(heard + [message]).makes(fix)
-  }
-
-  claim no_fix_mixes_ticks(heard + [message], fixes + ready)
-
-  prove every fix in ready { is_unmixed(heard + [message], fix) } by {
-    made_fixes_are_unmixed(heard, fix)
-    made_fixes_are_unmixed(heard + [message], fix)  // The message itself may have completed it.
-  }
-}
-
-pub proof fn closed_ticks_keep_their_fixes(
-  heard: [Message],
-  fixes: [Fix],
-  message: Message,
-  ready: [Fix],
-) {
-  spec was = timeline_of(heard)
-
-  require no_closed_tick_lacks_a_fix(heard, fixes)
-  require if was.followed_by(message).tick != was.tick and was.measured() is not none {
-    any fix in fixes + ready { was.is_stamped_on(fix) }
-  }
-
-  claim no_closed_tick_lacks_a_fix(heard + [message], fixes + ready)
-}
 
 pub proof fn positions_that_never_went_back_are_in_time(heard: [Message]) {
   claim every at, message in heard {
@@ -165,7 +108,7 @@ proof fn positions_keep_their_course(heard: [Message]) {
   spec alone = timeline_of(positions_in(heard))
 
   claim all.run == alone.run and all.tick == alone.tick and all.late_ticks == alone.late_ticks
-  claim all.measured() == alone.measured()
+  claim all.measured == alone.measured
 
   last = heard.last() else return
   earlier = heard[..heard.size - 1]
@@ -175,8 +118,6 @@ proof fn positions_keep_their_course(heard: [Message]) {
     == positions_in(earlier) + if last.body is :position(_) { [last] } else { [] }
   prove last.body is not :position(_)
     or alone == timeline_of(positions_in(earlier)).followed_by(last)
-  timeline.first_parts_stay(timeline_of(earlier), last)
-  timeline.first_parts_stay(timeline_of(positions_in(earlier)), last)
 }
 
 pub proof fn a_tick_that_begins_is_due(heard: [Message], message: Message) {
@@ -189,8 +130,6 @@ pub proof fn a_tick_that_begins_is_due(heard: [Message], message: Message) {
 
   positions = positions_in(heard)
   positions_keep_their_course(heard)
-  timeline.first_parts_stay(was, message)
-  timeline.first_parts_stay(timeline_of(positions), message)
   prove positions_in(heard + [message])
     == positions + if message.body is :position(_) { [message] } else { [] }
   prove (positions + [message])[..positions.size] == positions

@@ -2,6 +2,7 @@
 
 import random
 import ./message { Correction, Message, Offset, Position, Tick }
+import ./spread { Spread }
 
 pub fn sentence(tick: Tick, text: Str) -> Message { Message { tick, body: :sentence(text) } }
 
@@ -15,11 +16,12 @@ pub fn correction(tick: Tick, station_data: [u8], east_cm: i16 = -30) -> Message
 }
 
 // What a receiver might say whose ticks repeat, straggle, run ahead, jump, wrap and start over. A
-// none is a pause, at which its reader flushes.
-pub fn erratic_inputs(edit rng: random.Rng) -> List<Message?> {
+// none is a pause, at which its reader flushes. A wider spread gets ticks that stray further, and
+// fewer pauses, so that it fills up.
+pub fn erratic_inputs(edit rng: random.Rng, spread: Spread = 0) -> List<Message?> {
   var inputs = List<Message?>(), now: Tick = 0
   runs_ahead = rng.chance(0.5)
-  for _ in 0..rng.below(150) {
+  for _ in 0..rng.below(150 + 10 * spread) {
     match rng.below(30) {
       0..=8 => now +%= 1
       9 => now -%= u32(rng.below(8))
@@ -28,8 +30,8 @@ pub fn erratic_inputs(edit rng: random.Rng) -> List<Message?> {
     }
 
     tick = match rng.below(20) {
-      0..=2 => now -% u32(rng.below(4))
-      3..=6 if runs_ahead => now +% u32(rng.below(4))
+      0..=2 => now -% u32(rng.below(4 + spread))
+      3..=6 if runs_ahead => now +% u32(rng.below(4 + spread))
       else => now
     }
 
@@ -39,7 +41,7 @@ pub fn erratic_inputs(edit rng: random.Rng) -> List<Message?> {
       6 => sentence(tick, "SAT,12,80")
       7 => sentence(tick, "SAT,4,900")
       8 => sentence(tick, if rng.chance(0.5) { "LOG,hello" } else { "SAT,256,1" })
-      else => none
+      else => if spread > 0 and rng.below(1 + spread) > 0 { continue } else { none }
     })
   }
 

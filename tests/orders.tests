@@ -1,6 +1,6 @@
 // What comes of messages in various orders, from a Sorter and from a Grouper that's used alone.
 
-import wiresort { Body, Correction, Event, Fix, Grouper, Message, Offset, Position, Sorter }
+import wiresort { Body, Correction, Event, Fix, Grouper, Message, Offset, Position, Sorter, Spread }
 
 // P10 is a position for tick 10, and S10 is its SAT sentence. C10 is its correction of 1 cm each
 // way, and C10:3 is one of 3 cm.
@@ -38,8 +38,10 @@ fn note(event: Event, word: Str, edit log: List<Text>) {
 
 // Sends the words' messages and then flushes. Returns the words with each fix in its place among
 // them, and how many messages were late.
-fn outcome(script: Str) -> (Text, Int) {
-  var sorter = Sorter.new(), sorted = List<Text>(), grouper = Grouper.new(), grouped = List<Text>()
+fn outcome(script: Str, spread: Spread? = none) -> (Text, Int) {
+  var sorter = if spread is some(given) { Sorter.new(given) } else { Sorter.new() }
+  var grouper = if spread is some(given) { Grouper.new(given) } else { Grouper.new() }
+  var sorted = List<Text>(), grouped = List<Text>()
   for word in "{script} flush".words() {
     grouped.push(word)
     if word == "flush" {
@@ -123,4 +125,53 @@ test "every late message is counted, however many there are" {
   many = each(300, 70_000)
   script = "P1000" + " C5".repeat(many)
   expect outcome(script) == ("{script} flush [1000]", many)
+}
+
+test "a spread of 1 lets corrections run a tick behind, which are late without it" {
+  script = "P10 S10 P11 C10 S11 P12 C11 S12"
+  expect outcome(script, spread: 1)
+    == ("P10 S10 P11 C10 [10 C:1 S] S11 P12 C11 [11 C:1 S] S12 flush [12 S]", 0)
+  expect outcome(script) == ("P10 S10 P11 [10 S] C10 S11 P12 [11 S] C11 S12 flush [12 S]", 2)
+}
+
+test "a missing part holds up the complete fixes behind it, which keep their first parts" {
+  expect outcome("P10 P11 C11 S11 C11:3 P12 C12 S12 S13", spread: 2)
+    == ("P10 P11 C11 S11 C11:3 P12 C12 S12 S13 [10] [11 C:1 S] [12 C:1 S] flush", 0)
+}
+
+test "within the spread, a position below the newest is late, as is a part with no held fix" {
+  expect outcome("P10 P12 P11 C11 C10 S13 S10", spread: 2)
+    == ("P10 P12 P11 C11 C10 S13 [10 C:1] S10 flush [12]", 3)
+}
+
+test "a repeated position is late unless it's the newest, and its fix is still held" {
+  expect outcome("P10 P11 P11", spread: 2) == ("P10 P11 P11 flush [10] [11]", 0)
+  expect outcome("P10 P11 P10", spread: 2) == ("P10 P11 P10 flush [10] [11]", 1)
+  expect outcome("P10 C10 S10 P10", spread: 2) == ("P10 C10 S10 [10 C:1 S] P10 flush", 1)
+}
+
+test "a restart reports every held fix, before any of the new run" {
+  expect outcome("P500 P501 C500 P1 P2 P3 C3 S3", spread: 3)
+    == ("P500 P501 C500 P1 P2 P3 [500 C:1] [501] C3 S3 [3 C:1 S in run 1] flush", 2)
+}
+
+test "ticks don't wrap round when they're compared with the spread" {
+  expect outcome("P4294967294 P4294967295 S30 C4294967294", spread: 20)
+    == ("P4294967294 P4294967295 S30 C4294967294 flush [4294967294 C:1] [4294967295]", 1)
+}
+
+test "a spread is from 0 to 20" {
+  expect Spread.of(21) is none and Spread.of(-1) is none
+  spread = each(0..=20)
+  expect Spread.of(spread) == spread
+}
+
+test "the widest spread holds 21 fixes, and one position can release them all" {
+  first = each(0, 1, 21, 22)
+  ticks = List.filled_by(first + 21, tick => tick)
+  script = ticks.map(tick => "P{tick}").join(" ")
+  last_fixes = ticks[first..].map(tick => "[{tick}]").join(" ")
+  (log, late) = outcome("{script} P900", spread: 20)
+  expect log.ends_with(" P900 {last_fixes} flush [900]") and log.count("[") == first + 22
+  expect late == 0
 }
