@@ -191,7 +191,7 @@ pub proof fn counts_are_bounded(sorter: Sorter, reported: Reported) {
 
   claim max(counts.message_bytes, counts.noise_bytes) <= counts.total_bytes()
   claim max(counts.messages, counts.false_starts) <= counts.total_bytes()
-  claim sorter.late_messages() <= counts.total_bytes()
+  claim max(sorter.late_messages(), sorter.dropped_parts()) <= counts.total_bytes()
   claim timeline_of(reported.messages).run <= counts.total_bytes()
 }
 

@@ -99,5 +99,12 @@ pub fn Sorter.late_messages(self) -> Int {
   @grouper.late_messages
 }
 
+// The corrections and SAT sentences that waited for a position, and were dropped or replaced.
+pub fn Sorter.dropped_parts(self) -> Int {
+  claim result == @grouper.dropped_parts
+
+  @grouper.dropped_parts
+}
+
 // Returns the bytes that a receiver would send for a message.
 pub fn encode(outgoing: Message) -> List<u8> fails Unencodable { frame.encode(outgoing) }

@@ -109,4 +109,5 @@ test "each fix follows the message or flush that it's due at, whatever ticks do"
   }
 
   expect events == expected and sorter.late_messages() == plain.late_messages
+  expect sorter.dropped_parts() == plain.dropped_parts
 }

@@ -5,9 +5,10 @@ import ./fix { Fix, Quality, part_in }
 import ./held { HeldFixes }
 import ./message { Message, Offset, Tick }
 import ./promises
-import ./rules
+import ./rules { Pending }
 import ./spread { Spread }
-import ./timeline { Early, Timeline, timeline_of }
+import ./timeline { Timeline, timeline_of }
+import ./waiting { Waiting }
 
 // This many late positions in a row, with rising ticks, show that the ticks have started over.
 const late_positions_for_restart = 3
@@ -17,10 +18,12 @@ pub type Grouper {
   newest: Newest = Newest {},
   late_streak: LateStreak = LateStreak {},
   queue: HeldFixes,
-  early_offset: Waiting<Offset> = Waiting {},
-  early_quality: Waiting<Quality> = Waiting {},
+  offsets: Waiting<Offset>,
+  qualities: Waiting<Quality>,
   // The positions, corrections and SAT sentences that came too late for their tick's fix.
   pub readonly late_messages: Int = 0,
+  // The corrections and SAT sentences that waited for a position, and were dropped or replaced.
+  pub readonly dropped_parts: Int = 0,
   // All the messages that it has been given, and the fixes that it has released. They're only for
   // claims.
   pub readonly heard: ProofOnly<List<Message>> = proof_only([]),
@@ -33,26 +36,32 @@ pub type Grouper {
   // A fix is only held while it's within the spread of the newest tick.
   claim every fix in @held() { timeline_of(@heard).is_just_after(fix, @spread) }
   claim @held().size <= @spread + 1
-  // Neither count can overflow before the count of messages would.
+  // No count can overflow before the count of messages would.
   claim @late_messages <= @heard.size and @newest.run <= @heard.size
+  claim @dropped_parts + @offsets.size + @qualities.size <= @heard.size
   // The others tie its state to that history.
   claim @newest.agrees_with(timeline_of(@heard))
   claim @late_streak.agrees_with(timeline_of(@heard))
-  claim @early_offset.agrees_with(timeline_of(@heard).early_offset)
-  claim @early_quality.agrees_with(timeline_of(@heard).early_quality)
 
 // The latest tick that a position has begun, which is none until one has come.
 type Newest { run: Int = 0, tick: Tick? = none }
-
-// Room for one part that has come before its tick's position.
-type Waiting<T: Plain> { tick: Tick = 0, part: T? = none }
 
 type StreakLength = Int where 0 <= it < late_positions_for_restart
 
 // The late positions that have come with rising ticks, since the last position for the newest tick.
 type LateStreak { length: StreakLength = 0, last_tick: Tick = 0 }
 
-pub fn Grouper.new(spread: Spread = 0) -> Grouper { Grouper { spread, queue: HeldFixes.new() } }
+pub fn Grouper.new(spread: Spread = 0) -> Grouper {
+  claim result.spread == spread and result.late_messages == 0 and result.dropped_parts == 0
+  claim result.pending() == Pending { fixes: [], offsets: [], qualities: [] }
+
+  Grouper {
+    spread,
+    queue: HeldFixes.new(),
+    offsets: Waiting.new(Offset { east_cm: 0, north_cm: 0 }),
+    qualities: Waiting.new(Quality { satellites: 0, accuracy_cm: 0 }),
+  }
+}
 
 // Takes the next message, and reports each fix that it releases.
 pub fn Grouper.add(edit self, message: Message, report: fn(Fix)) {
@@ -82,7 +91,10 @@ fn Grouper.take_in(edit self, message: Message) {
     @newest.run == old @newest.run
   }
 
-  claim rules.takes_in(was, (old self).held(), message, @queue.released() + @held())
+  claim rules.takes_in(was, (old self).pending(), message, @spread, Pending {
+    ..@pending(),
+    fixes: @queue.released() + @held(),
+  })
 
   // A fix goes when it's overdue, or as soon as it has both parts and no earlier one is held.
   claim every fix in @queue.released() {
@@ -93,6 +105,10 @@ fn Grouper.take_in(edit self, message: Message) {
   claim if @held().first() is some(oldest) { not rules.has_both_parts(oldest) }
 
   claim @late_messages == old @late_messages + Int(rules.is_late(was, (old self).held(), message))
+  claim @dropped_parts
+    == old @dropped_parts
+      + rules.lost((old @offsets).all(), message, @offsets.all())
+      + rules.lost((old @qualities).all(), message, @qualities.all())
 
   tick = message.tick
   begins_a_tick =
@@ -101,15 +117,18 @@ fn Grouper.take_in(edit self, message: Message) {
   match part_in(message) {
     none => {}
     some(:measured(measured)) if begins_a_tick => {
-      offset = @early_offset.part_for(tick)
-      quality = @early_quality.part_for(tick)
-      @early_offset = Waiting {}
-      @early_quality = Waiting {}
+      (offset, offsets_dropped) = @offsets.move_on_to(tick, @spread)
+      (quality, qualities_dropped) = @qualities.move_on_to(tick, @spread)
+      @dropped_parts = plus(@dropped_parts, offsets_dropped + qualities_dropped)
       @queue.push(Fix { run: @newest.run, tick, measured, offset, quality })
     }
     some(:measured(_)) if tick != @newest.tick => @late_messages = plus(@late_messages, 1)
-    some(:offset(offset)) if is_early => @early_offset.hold(tick, offset)
-    some(:quality(quality)) if is_early => @early_quality.hold(tick, quality)
+    some(:offset(offset)) if is_early => {
+      if @offsets.hold(tick, offset, @spread) { @dropped_parts = plus(@dropped_parts, 1) }
+    }
+    some(:quality(quality)) if is_early => {
+      if @qualities.hold(tick, quality, @spread) { @dropped_parts = plus(@dropped_parts, 1) }
+    }
     some(part) => if not @queue.join(tick, part) { @late_messages = plus(@late_messages, 1) }
   }
 
@@ -121,6 +140,8 @@ fn Grouper.take_in(edit self, message: Message) {
 
 fn Grouper.release_all(edit self) {
   claim @heard == old @heard and @late_messages == old @late_messages
+  claim @dropped_parts == old @dropped_parts
+  claim @offsets.all() == (old @offsets).all() and @qualities.all() == (old @qualities).all()
   claim @queue.released() == (old self).held() and @held().size == 0
   claim @fixes == old @fixes + @queue.released()
 
@@ -152,15 +173,6 @@ fn follow_tick(edit newest: Newest, edit late_streak: LateStreak, tick: Tick) ->
   true
 }
 
-// Takes the place of a part with another tick. Of two with the same tick, the first stays.
-fn Waiting.hold(edit self, tick: Tick, part: T) {
-  if @part_for(tick) is none { self = Waiting { tick, part } }
-}
-
-fn Waiting.part_for(self, tick: Tick) -> T? {
-  if tick == @tick { @part } else { none }
-}
-
 // A repeated tick doesn't break the streak, or a receiver that says everything twice could never
 // start over.
 fn LateStreak.length_with(self, tick: Tick) -> Size {
@@ -183,12 +195,12 @@ fn Newest.is_before(self, tick: Tick) -> Bool {
 // The fixes that haven't been reported yet, oldest first.
 pub spec fn Grouper.held(self) -> [Fix] { @queue.all() }
 
-spec fn Newest.agrees_with(self, told: Timeline) -> Bool {
-  @run == told.run and @tick == if told.measured is none { none } else { told.tick }
+spec fn Grouper.pending(self) -> Pending {
+  Pending { fixes: @held(), offsets: @offsets.all(), qualities: @qualities.all() }
 }
 
-spec fn Waiting.agrees_with(self, told: Early<T>?) -> Bool {
-  @part == told?.part and (@part is none or told?.tick == @tick)
+spec fn Newest.agrees_with(self, told: Timeline) -> Bool {
+  @run == told.run and @tick == if told.measured is none { none } else { told.tick }
 }
 
 spec fn LateStreak.agrees_with(self, told: Timeline) -> Bool {

@@ -142,8 +142,11 @@ test "it agrees with the plain grouper, whatever ticks do and whenever it's flus
   var rng = random.new(seed), grouper = Grouper.new(spread)
   inputs = erratic_inputs(edit rng, spread)
   ready = inputs.map(input => grouper.given(input))
-  expect plain_grouper.group(inputs, spread)
-    == plain_grouper.Grouping { ready, late_messages: grouper.late_messages }
+  expect plain_grouper.group(inputs, spread) == plain_grouper.Grouping {
+    ready,
+    late_messages: grouper.late_messages,
+    dropped_parts: grouper.dropped_parts,
+  }
 }
 
 test "no part, flush or spread changes which positions get a fix, or the run" (seed: u64) {

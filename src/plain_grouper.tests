@@ -5,7 +5,7 @@ import ./fix { Fix, Quality }
 import ./message { Message, Offset, Position, Tick }
 
 // `ready` has an item for each input: the fixes that it released.
-pub data Grouping { ready: List<List<Fix>>, late_messages: Int }
+pub data Grouping { ready: List<List<Fix>>, late_messages: Int, dropped_parts: Int }
 
 // The position at `start` begins this tick, which is the newest until the next stretch starts.
 data Stretch { run: Int, tick: Tick, start: Size }
@@ -14,12 +14,18 @@ data Stretch { run: Int, tick: Tick, start: Size }
 pub fn group(inputs: [Message?], spread: Int) -> Grouping {
   var ready = List<List<Fix>>.filled(inputs.size, []), not_late = 0, earlier_fix_went_at = 0
   stretches = stretches_in(inputs)
+  var waiting = List<Message>(), dropped_parts = 0
   var early = parts_among(inputs[..stretches.first()?.start else inputs.size])
   for index, stretch in stretches {
     not_late += early.size
+    dropped_parts += make_wait(early, spread, edit waiting)
+    var parts = waiting.filter(message => message.tick == stretch.tick)
+    kept = waiting.filter(message => 1 <= Int(message.tick) - Int(stretch.tick) <= spread)
+    dropped_parts += waiting.size - parts.size - kept.size
+    waiting = kept
+
     end = stretches.get(index + 1)?.start else inputs.size
     run_end = stretches.first_where(later => later.run > stretch.run)?.start else inputs.size
-    var parts = still_waiting(early).filter(message => message.tick == stretch.tick)
     var went_at = inputs.size
     for at in stretch.start..inputs.size {
       is_forced = at == run_end
@@ -46,7 +52,8 @@ pub fn group(inputs: [Message?], spread: Int) -> Grouping {
     early = parts_among(inputs[stretch.start..end]).filter(message => message.tick > stretch.tick)
   }
 
-  Grouping { ready, late_messages: parts_among(inputs).size - not_late - early.size }
+  dropped_parts += make_wait(early, spread, edit waiting)
+  Grouping { ready, late_messages: parts_among(inputs).size - not_late - early.size, dropped_parts }
 }
 
 // It only looks at the positions.
@@ -74,18 +81,27 @@ fn stretches_in(inputs: [Message?]) -> List<Stretch> {
   stretches
 }
 
-// The early parts that no part of the same kind, with a different tick, has come after.
-fn still_waiting(early: [Message]) -> List<Message> {
-  var waiting = List<Message>()
-  for at, message in early {
-    is_replaced = early[at..].any(
-      later => (later.body is :sentence(_)) == (message.body is :sentence(_))
-        and later.tick != message.tick
-    )
-    if not is_replaced { waiting.push(message) }
+// Adds early parts to those that are waiting, and returns how many that replaced.
+fn make_wait(early: [Message], spread: Int, edit waiting: List<Message>) -> Int {
+  from early
+
+  var replaced = 0
+  for message in early {
+    ticks = waiting.filter(other => is_same_kind(other, message)).map(other => other.tick)
+    if ticks.has(message.tick) { continue }
+    if ticks.size == spread + 1 {
+      waiting.retain(other => not (is_same_kind(other, message) and other.tick == ticks.min()))
+      replaced += 1
+    }
+
+    waiting.push(message)
   }
 
-  waiting
+  replaced
+}
+
+fn is_same_kind(a: Message, b: Message) -> Bool {
+  (a.body is :sentence(_)) == (b.body is :sentence(_))
 }
 
 fn parts_among(inputs: [Message?]) -> List<Message> {

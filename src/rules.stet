@@ -1,13 +1,35 @@
-// The rules in NOTES.md for what a message does to the fixes that are held, stated for claims to
-// hold a Grouper to. None of this is compiled.
+// The rules in NOTES.md for what a message does to the fixes that are held and the parts that wait,
+// stated for claims to hold a Grouper to. None of this is compiled.
 
 import ./fix { Fix, Quality, part_in }
 import ./message { Message, Offset, Tick }
-import ./timeline { Timeline, part_for }
+import ./timeline { Timeline }
+import ./waiting { Early }
 
-// Whether `after` is the fixes that were held, with what the message adds to them. A position that
-// begins a tick adds a fix, with the parts that waited for it, and a part joins its tick's fix.
-pub spec fn takes_in(was: Timeline, held: [Fix], message: Message, after: [Fix]) -> Bool {
+// All that a grouper has been given and hasn't finished with.
+pub spec data Pending {
+  fixes: List<Fix>,
+  offsets: List<Early<Offset>>,
+  qualities: List<Early<Quality>>,
+}
+
+// Whether `after` is what's pending once a message has had its place, before any fix is released.
+pub spec fn takes_in(
+  was: Timeline,
+  before: Pending,
+  message: Message,
+  spread: Int,
+  after: Pending,
+) -> Bool {
+  fixes_follow(was, before, message, after.fixes)
+    and parts_follow(was, before.offsets, message, offset_in(message), spread, after.offsets)
+    and parts_follow(was, before.qualities, message, quality_in(message), spread, after.qualities)
+}
+
+// A position that begins a tick adds a fix, with the parts that waited for it, and a part joins its
+// tick's fix.
+pub spec fn fixes_follow(was: Timeline, before: Pending, message: Message, after: [Fix]) -> Bool {
+  held = before.fixes
   if not was.begins_a_tick(message) {
     return after.size == held.size and every at, fix in held { after[at] == joined(fix, message) }
   }
@@ -16,8 +38,53 @@ pub spec fn takes_in(was: Timeline, held: [Fix], message: Message, after: [Fix])
     and after[..held.size] == held
     and was.followed_by(message).is_stamped_on(after[held.size])
     and message.body == :position(after[held.size].measured)
-    and after[held.size].offset == part_for(was.early_offset, message.tick)
-    and after[held.size].quality == part_for(was.early_quality, message.tick)
+    and after[held.size].offset == part_for(before.offsets, message.tick)
+    and after[held.size].quality == part_for(before.qualities, message.tick)
+}
+
+// `said` is the message's part, if it's of the kind that these are.
+pub spec fn parts_follow<T: Plain + Equal>(
+  was: Timeline,
+  before: [Early<T>],
+  message: Message,
+  said: T?,
+  spread: Int,
+  after: [Early<T>],
+) -> Bool {
+  tick = message.tick
+  if was.begins_a_tick(message) { return after == kept_by(before, tick, spread) }
+  part = said else return after == before
+  if not was.is_before(tick) { return after == before }
+  finds_a_place(before, Early { tick, part }, spread, after)
+}
+
+// Those that go on waiting when a position begins this tick.
+pub spec fn kept_by<T: Plain>(waiting: [Early<T>], tick: Tick, spread: Int) -> [Early<T>] {
+  waiting.filter(early => tick < early.tick <= tick + spread)
+}
+
+// A repeat changes nothing. Any other early part is added if there's room, and otherwise replaces
+// the one with the lowest tick.
+pub spec fn finds_a_place<T: Plain + Equal>(
+  before: [Early<T>],
+  early: Early<T>,
+  spread: Int,
+  after: [Early<T>],
+) -> Bool {
+  if part_for(before, early.tick) is not none { return after == before }
+  if before.size < spread + 1 { return after == before + [early] }
+  any at, lowest in before {
+    after == before.with_item_at(at, early) and every other in before { lowest.tick <= other.tick }
+  }
+}
+
+pub spec fn part_for<T: Plain>(waiting: [Early<T>], tick: Tick) -> T? {
+  if waiting.find_where(early => early.tick == tick) is some(at) { waiting[at].part } else { none }
+}
+
+// How many of the parts that were waiting are neither waiting now, nor in the message's own fix.
+pub spec fn lost<T: Plain>(before: [Early<T>], message: Message, after: [Early<T>]) -> Int {
+  before.count(early => early.tick != message.tick and part_for(after, early.tick) is none)
 }
 
 // Of two parts of a kind, the first stays.

@@ -1,8 +1,8 @@
 // What a series of messages says about the receiver's ticks, for claims to use. It's worked out
 // from the messages alone, by the rules in NOTES.md. None of this is compiled.
 
-import ./fix { Fix, Quality, part_in }
-import ./message { Message, Offset, Position, Tick }
+import ./fix { Fix }
+import ./message { Message, Position, Tick }
 
 pub spec data Timeline {
   run: Int = 0,
@@ -12,12 +12,7 @@ pub spec data Timeline {
   measured: Position? = none,
   // The rising ticks of the latest positions, if they were all earlier than that one.
   late_ticks: List<Tick> = [],
-  // The correction and the SAT sentence that are waiting for a position.
-  early_offset: Early<Offset>? = none,
-  early_quality: Early<Quality>? = none,
 }
-
-pub spec data Early<T: Exact> { tick: Tick, part: T }
 
 pub spec fn timeline_of(heard: [Message]) -> Timeline {
   last = heard.last() else return Timeline {}
@@ -26,24 +21,7 @@ pub spec fn timeline_of(heard: [Message]) -> Timeline {
 
 pub spec fn Timeline.followed_by(self, message: Message) -> Timeline {
   tick = message.tick
-  part = part_in(message) else return self
-  if part is :measured(measured) { return @with_position(tick, measured) }
-  if not @is_before(tick) { return self }
-
-  match part {
-    :offset(offset) if @early_offset?.tick != tick => Timeline {
-      ..self,
-      early_offset: Early { tick, part: offset },
-    }
-    :quality(quality) if @early_quality?.tick != tick => Timeline {
-      ..self,
-      early_quality: Early { tick, part: quality },
-    }
-    else => self
-  }
-}
-
-spec fn Timeline.with_position(self, tick: Tick, measured: Position) -> Timeline {
+  :position(measured) = message.body else return self
   if @is_before(tick) { return Timeline { run: @run, tick, measured } }
   if tick == @tick { return Timeline { ..self, late_ticks: [] } }
   if @late_ticks.last() == tick { return self }
@@ -52,10 +30,6 @@ spec fn Timeline.with_position(self, tick: Tick, measured: Position) -> Timeline
   late_ticks = if is_rising { @late_ticks + [tick] } else { [tick] }
   if late_ticks.size < 3 { return Timeline { ..self, late_ticks } }
   Timeline { run: @run + 1, tick, measured }
-}
-
-pub spec fn part_for<T: Exact>(early: Early<T>?, tick: Tick) -> T? {
-  if early?.tick == tick { early?.part } else { none }
 }
 
 // Whether a message with this tick is later than the newest, or comes before any position.

@@ -37,8 +37,8 @@ fn note(event: Event, word: Str, edit log: List<Text>) {
 }
 
 // Sends the words' messages and then flushes. Returns the words with each fix in its place among
-// them, and how many messages were late.
-fn outcome(script: Str, spread: Spread? = none) -> (Text, Int) {
+// them, how many messages were late, and how many parts were dropped.
+fn outcome(script: Str, spread: Spread? = none) -> (Text, Int, Int) {
   var sorter = if spread is some(given) { Sorter.new(given) } else { Sorter.new() }
   var grouper = if spread is some(given) { Grouper.new(given) } else { Grouper.new() }
   var sorted = List<Text>(), grouped = List<Text>()
@@ -55,109 +55,114 @@ fn outcome(script: Str, spread: Spread? = none) -> (Text, Int) {
   }
 
   expect sorted == grouped and sorter.late_messages() == grouper.late_messages
-  (sorted.join(" "), sorter.late_messages())
+  expect sorter.dropped_parts() == grouper.dropped_parts
+  (sorted.join(" "), sorter.late_messages(), sorter.dropped_parts())
 }
 
 test "corrections that come a tick early, before the position, cost no fix" {
   expect outcome("C11 P10 S10 C12 P11 S11 C13 P12 S12")
-    == ("C11 P10 S10 C12 [10 S] P11 S11 C13 [11 S] P12 S12 flush [12 S]", 0)
+    == ("C11 P10 S10 C12 [10 S] P11 S11 C13 [11 S] P12 S12 flush [12 S]", 0, 3)
 
-  (log, late) = outcome(List.filled_by(1000, tick => "C{tick + 1} P{tick}").join(" "))
-  expect log.count("[") == 1000 and late == 0
+  (log, late, dropped) = outcome(List.filled_by(1000, tick => "C{tick + 1} P{tick}").join(" "))
+  expect log.count("[") == 1000 and late == 0 and dropped == 1000
 }
 
 test "a correction that comes just before its own position is used" {
   expect outcome("P10 S10 C11 P11 S11 C12 P12 S12")
-    == ("P10 S10 C11 [10 S] P11 S11 [11 C:1 S] C12 P12 S12 [12 C:1 S] flush", 0)
+    == ("P10 S10 C11 [10 S] P11 S11 [11 C:1 S] C12 P12 S12 [12 C:1 S] flush", 0, 0)
 }
 
 test "fixes resume after a restart, though the corrections keep their old count" {
-  (log, late) = outcome("P500 C500 P1 C501 P2 C502 P3 C503 P4 C504 P5")
+  (log, late, dropped) = outcome("P500 C500 P1 C501 P2 C502 P3 C503 P4 C504 P5")
   expect log
     == "P500 C500 P1 C501 [500 C:1] P2 C502 "
       + "P3 C503 [3 in run 1] P4 C504 [4 in run 1] P5 flush [5 in run 1]"
-  expect late == 2
+  expect late == 2 and dropped == 4
 }
 
 test "a stray sentence from the far future costs no fix" {
   expect outcome("P10 C10 S10 S4000000000 P11 C11 S11 P12 C12 S12")
-    == ("P10 C10 S10 [10 C:1 S] S4000000000 P11 C11 S11 [11 C:1 S] P12 C12 S12 [12 C:1 S] flush", 0)
+    == (
+      "P10 C10 S10 [10 C:1 S] S4000000000 P11 C11 S11 [11 C:1 S] P12 C12 S12 [12 C:1 S] flush",
+      0,
+      1,
+    )
 }
 
 test "a waiting part gives way to one of its kind with another tick, but not with the same" {
   expect outcome("C20:1 C20:2 S21 S20 P20 C22:3 C21:4 P21 P22")
-    == ("C20:1 C20:2 S21 S20 P20 [20 C:1 S] C22:3 C21:4 P21 P22 [21 C:4] flush [22]", 0)
+    == ("C20:1 C20:2 S21 S20 P20 [20 C:1 S] C22:3 C21:4 P21 P22 [21 C:4] flush [22]", 0, 2)
 }
 
 test "a position that begins a tick drops the waiting parts of other ticks" {
-  expect outcome("P10 C12 P11 P12") == ("P10 C12 [10] P11 P12 [11] flush [12]", 0)
+  expect outcome("P10 C12 P11 P12") == ("P10 C12 [10] P11 P12 [11] flush [12]", 0, 1)
 }
 
 test "a part is late once a message with a later tick has sent its fix on" {
-  expect outcome("P10 S11 C10 P11") == ("P10 S11 [10] C10 P11 flush [11 S]", 1)
+  expect outcome("P10 S11 C10 P11") == ("P10 S11 [10] C10 P11 flush [11 S]", 1, 0)
 }
 
 test "tick 0 is only the newest once its position has come" {
-  expect outcome("C0 S0 P0") == ("C0 S0 P0 [0 C:1 S] flush", 0)
-  expect outcome("C0 C1 P0") == ("C0 C1 P0 flush [0]", 0)
+  expect outcome("C0 S0 P0") == ("C0 S0 P0 [0 C:1 S] flush", 0, 0)
+  expect outcome("C0 C1 P0") == ("C0 C1 P0 flush [0]", 0, 2)
 }
 
 test "a late part doesn't disturb one that's waiting, and nor does a position that begins no tick" {
   expect outcome("P10 C11:3 C10 C9 P9 P10 P11")
-    == ("P10 C11:3 [10] C10 C9 P9 P10 P11 flush [11 C:3]", 4)
+    == ("P10 C11:3 [10] C10 C9 P9 P10 P11 flush [11 C:3]", 4, 0)
 }
 
 test "a restart drops the parts that were waiting in the old run" {
   expect outcome("P3 C4 S4 P0 P1 P2 P4")
-    == ("P3 C4 [3] S4 P0 P1 P2 P4 [2 in run 1] flush [4 in run 1]", 2)
+    == ("P3 C4 [3] S4 P0 P1 P2 P4 [2 in run 1] flush [4 in run 1]", 2, 2)
 }
 
 test "the orders in README.md give the fixes that it says" {
-  expect outcome("P10 S10 C10") == ("P10 S10 C10 [10 C:1 S] flush", 0)
-  expect outcome("P10 flush C10") == ("P10 flush [10] C10 flush", 1)
-  expect outcome("P10 S11 C10") == ("P10 S11 [10] C10 flush", 1)
-  expect outcome("P9 C10 S9 P10") == ("P9 C10 [9] S9 P10 flush [10 C:1]", 1)
-  expect outcome("C10 P9 P10") == ("C10 P9 P10 [9] flush [10]", 0)
-  expect outcome("P9 C10 C11 P10") == ("P9 C10 [9] C11 P10 flush [10]", 0)
+  expect outcome("P10 S10 C10") == ("P10 S10 C10 [10 C:1 S] flush", 0, 0)
+  expect outcome("P10 flush C10") == ("P10 flush [10] C10 flush", 1, 0)
+  expect outcome("P10 S11 C10") == ("P10 S11 [10] C10 flush", 1, 0)
+  expect outcome("P9 C10 S9 P10") == ("P9 C10 [9] S9 P10 flush [10 C:1]", 1, 0)
+  expect outcome("C10 P9 P10") == ("C10 P9 P10 [9] flush [10]", 0, 1)
+  expect outcome("P9 C10 C11 P10") == ("P9 C10 [9] C11 P10 flush [10]", 0, 2)
 }
 
 test "every late message is counted, however many there are" {
   many = each(300, 70_000)
   script = "P1000" + " C5".repeat(many)
-  expect outcome(script) == ("{script} flush [1000]", many)
+  expect outcome(script) == ("{script} flush [1000]", many, 0)
 }
 
 test "a spread of 1 lets corrections run a tick behind, which are late without it" {
   script = "P10 S10 P11 C10 S11 P12 C11 S12"
   expect outcome(script, spread: 1)
-    == ("P10 S10 P11 C10 [10 C:1 S] S11 P12 C11 [11 C:1 S] S12 flush [12 S]", 0)
-  expect outcome(script) == ("P10 S10 P11 [10 S] C10 S11 P12 [11 S] C11 S12 flush [12 S]", 2)
+    == ("P10 S10 P11 C10 [10 C:1 S] S11 P12 C11 [11 C:1 S] S12 flush [12 S]", 0, 0)
+  expect outcome(script) == ("P10 S10 P11 [10 S] C10 S11 P12 [11 S] C11 S12 flush [12 S]", 2, 0)
 }
 
 test "a missing part holds up the complete fixes behind it, which keep their first parts" {
   expect outcome("P10 P11 C11 S11 C11:3 P12 C12 S12 S13", spread: 2)
-    == ("P10 P11 C11 S11 C11:3 P12 C12 S12 S13 [10] [11 C:1 S] [12 C:1 S] flush", 0)
+    == ("P10 P11 C11 S11 C11:3 P12 C12 S12 S13 [10] [11 C:1 S] [12 C:1 S] flush", 0, 0)
 }
 
 test "within the spread, a position below the newest is late, as is a part with no held fix" {
   expect outcome("P10 P12 P11 C11 C10 S13 S10", spread: 2)
-    == ("P10 P12 P11 C11 C10 S13 [10 C:1] S10 flush [12]", 3)
+    == ("P10 P12 P11 C11 C10 S13 [10 C:1] S10 flush [12]", 3, 0)
 }
 
 test "a repeated position is late unless it's the newest, and its fix is still held" {
-  expect outcome("P10 P11 P11", spread: 2) == ("P10 P11 P11 flush [10] [11]", 0)
-  expect outcome("P10 P11 P10", spread: 2) == ("P10 P11 P10 flush [10] [11]", 1)
-  expect outcome("P10 C10 S10 P10", spread: 2) == ("P10 C10 S10 [10 C:1 S] P10 flush", 1)
+  expect outcome("P10 P11 P11", spread: 2) == ("P10 P11 P11 flush [10] [11]", 0, 0)
+  expect outcome("P10 P11 P10", spread: 2) == ("P10 P11 P10 flush [10] [11]", 1, 0)
+  expect outcome("P10 C10 S10 P10", spread: 2) == ("P10 C10 S10 [10 C:1 S] P10 flush", 1, 0)
 }
 
 test "a restart reports every held fix, before any of the new run" {
   expect outcome("P500 P501 C500 P1 P2 P3 C3 S3", spread: 3)
-    == ("P500 P501 C500 P1 P2 P3 [500 C:1] [501] C3 S3 [3 C:1 S in run 1] flush", 2)
+    == ("P500 P501 C500 P1 P2 P3 [500 C:1] [501] C3 S3 [3 C:1 S in run 1] flush", 2, 0)
 }
 
 test "ticks don't wrap round when they're compared with the spread" {
   expect outcome("P4294967294 P4294967295 S30 C4294967294", spread: 20)
-    == ("P4294967294 P4294967295 S30 C4294967294 flush [4294967294 C:1] [4294967295]", 1)
+    == ("P4294967294 P4294967295 S30 C4294967294 flush [4294967294 C:1] [4294967295]", 1, 0)
 }
 
 test "a spread is from 0 to 20" {
@@ -171,7 +176,50 @@ test "the widest spread holds 21 fixes, and one position can release them all" {
   ticks = List.filled_by(first + 21, tick => tick)
   script = ticks.map(tick => "P{tick}").join(" ")
   last_fixes = ticks[first..].map(tick => "[{tick}]").join(" ")
-  (log, late) = outcome("{script} P900", spread: 20)
+  (log, late, dropped) = outcome("{script} P900", spread: 20)
   expect log.ends_with(" P900 {last_fixes} flush [900]") and log.count("[") == first + 22
-  expect late == 0
+  expect late == 0 and dropped == 0
+}
+
+test "a spread of 3 lets corrections run three ticks ahead, and one of 2 drops them" {
+  script = "C13 P10 S10 C14 P11 S11 C15 P12 S12 C16 P13 S13"
+  first_three = "C13 P10 S10 C14 [10 S] P11 S11 C15 [11 S] P12 S12 C16 [12 S]"
+  expect outcome(script, spread: 3) == ("{first_three} P13 S13 [13 C:1 S] flush", 0, 0)
+  expect outcome(script, spread: 2) == ("{first_three} P13 S13 flush [13 S]", 0, 4)
+}
+
+test "a repeat of a waiting part isn't counted, and a new one replaces the lowest tick's" {
+  expect outcome("C21:1 C20:2 C21:3 C22:4 P20 P21 P22", spread: 1)
+    == ("C21:1 C20:2 C21:3 C22:4 P20 P21 P22 [20] flush [21 C:1] [22]", 0, 2)
+}
+
+test "a part that has no room replaces the lowest tick's, even if its own is lower still" {
+  expect outcome("C21 C22 C20 P20 P21 P22", spread: 1)
+    == ("C21 C22 C20 P20 P21 P22 [20 C:1] flush [21] [22]", 0, 2)
+}
+
+test "a flush reports every held fix, and drops no waiting part" {
+  expect outcome("P10 P11 C12 flush C11 P12 S12", spread: 2)
+    == ("P10 P11 C12 flush [10] [11] C11 P12 S12 [12 C:1 S] flush", 1, 0)
+}
+
+test "the widest spread has room for 21 parts of each kind" {
+  parts = List.filled_by(21, tick => "C{20 - tick} S{tick}").join(" ")
+  positions = List.filled_by(21, tick => "P{tick}").join(" ")
+  fixes = List.filled_by(21, tick => "P{tick} [{tick} C:1 S]").join(" ")
+  expect outcome("{parts} {positions}", spread: 20) == ("{parts} {fixes} flush", 0, 0)
+  expect outcome("{parts} C21 S21", spread: 20) == ("{parts} C21 S21 flush", 0, 2)
+}
+
+test "a restart that goes back only a few ticks can join messages from both sides of it" {
+  expect outcome("P10 P11 P12 P9 P10 C10 P11", spread: 3)
+    == ("P10 P11 P12 P9 P10 C10 P11 [10 C:1] [11] [12] flush [11 in run 1]", 2, 0)
+  expect outcome("P12 C13 P9 P10 P11 P13", spread: 3)
+    == ("P12 C13 P9 P10 P11 [12] P13 flush [11 in run 1] [13 C:1 in run 1]", 2, 0)
+}
+
+test "every dropped part is counted, however many there are" {
+  many = each(300, 70_000)
+  script = "C5" + " C6 C5".repeat(many / 2)
+  expect outcome(script) == ("{script} flush", 0, many)
 }
