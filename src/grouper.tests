@@ -168,6 +168,57 @@ test "the erratic receiver does restart, and does send complete ticks" {
   expect fixes.count(fix => fix.offset is not none and fix.quality is not none) > 20
 }
 
+test "the erratic receiver does fill the widest spread" {
+  var rng = random.new(1), most_at_once = 0, dropped_parts = 0
+  for _ in 0..20 {
+    plain = plain_grouper.group(erratic_inputs(edit rng, 20), 20)
+    for ready in plain.ready { most_at_once = max(most_at_once, ready.size) }
+    dropped_parts += plain.dropped_parts
+  }
+
+  expect most_at_once > 10 and dropped_parts > 20
+}
+
+// Its positions never go back, and no tick is more than the spread below an earlier one. Some ticks
+// have no position, and some have several of each message. A none is a flush.
+fn inputs_within(spread: Spread, edit rng: random.Rng) -> List<Message?> {
+  var inputs = List<Message?>(), highest = Int(spread), newest = 0
+  flush_rate = [0.0, 0.02][rng.below(2)]
+  position_rate = [0.02, 0.3][rng.below(2)]
+  for _ in 0..rng.below(300) {
+    if rng.chance(0.15) { highest += 1 }
+    if rng.chance(flush_rate) { inputs.push(none) }
+    if rng.chance(position_rate) {
+      newest = min(highest, max(newest, highest - spread) + rng.below(2))
+      inputs.push(position(u32(newest), i32(rng.below(1000))))
+    } else {
+      tick = u32(highest - rng.below(spread + 1))
+      inputs.push(match rng.below(4) {
+        0 => sentence(tick, "SAT,12,80")
+        1 => sentence(tick, "SAT,4,900")
+        else => correction(tick, "", i16(rng.below(1000)))
+      })
+    }
+  }
+
+  inputs + [none]
+}
+
+test "within the spread, a fix has its tick's first parts, unless a flush cuts it off" (seed: u64) {
+  spread: Spread = each(0, 1, 3, 20)
+  var rng = random.new(seed), grouper = Grouper.new(spread)
+  inputs = inputs_within(spread, edit rng)
+  var expected = List<Fix>()
+  for at, input in inputs {
+    message = input else continue
+    if message.body is not :position(_) or expected.last()?.tick == message.tick { continue }
+    flush_at = at + try inputs[at..].find_where(later => later is none)
+    expected.push(try plain_fix(inputs[..flush_at].filter_map(sent => sent), message.tick))
+  }
+
+  expect inputs.flat_map(input => grouper.given(input)) == expected
+}
+
 type Step = next_tick | position(i32) | correction(i16) | good_sky | poor_sky | remark | flush
 
 test "when ticks never go back, each that has a position gets one fix, of its first parts" (

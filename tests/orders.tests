@@ -223,3 +223,25 @@ test "every dropped part is counted, however many there are" {
   script = "C5" + " C6 C5".repeat(many / 2)
   expect outcome(script) == ("{script} flush", 0, many)
 }
+
+test "every one of 5,000 fixes is corrected, if the spread covers the corrections' lead or lag" {
+  lead = each(-20, -1, 3, 20)
+  words = List.filled_by(5040, tick => {
+    is_on_tour = 20 <= tick < 5020
+    correction = if 20 <= tick + lead < 5020 { "C{tick + lead}" } else { "" }
+    if not is_on_tour { return correction }
+    if lead < 0 { "P{tick} {correction} S{tick}" } else { "{correction} P{tick} S{tick}" }
+  })
+
+  (log, late, dropped) = outcome(words.join(" "), spread: try Spread.of(lead.abs()))
+  expect log.count(" C:1 S]") == 5000 and late == 0 and dropped == 0
+
+  // With one tick too few, the counts show it.
+  (_, short_late, short_dropped) = outcome(words.join(" "), spread: try Spread.of(lead.abs() - 1))
+  expect (if lead < 0 { short_late } else { short_dropped }) > 4900
+}
+
+test "corrections that run too far ahead can make sentences late, and not be dropped themselves" {
+  expect outcome("P10 C13 S10 P11 C14 S11 P12 S12 P13", spread: 2)
+    == ("P10 C13 [10] S10 P11 C14 [11] S11 P12 S12 P13 flush [12 S] [13 C:1]", 2, 0)
+}
