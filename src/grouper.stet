@@ -40,6 +40,8 @@ pub type Grouper {
   claim @late_messages <= @heard.size and @newest.run <= @heard.size
   claim @dropped_parts + @offsets.size + @qualities.size <= @heard.size
   // The others tie its state to that history.
+  claim promises.none_is_ahead(@heard, @fixes + @held())
+  claim promises.waiting_parts_were_sent(@heard, @pending())
   claim @newest.agrees_with(timeline_of(@heard))
   claim @late_streak.agrees_with(timeline_of(@heard))
 
@@ -107,12 +109,19 @@ fn Grouper.take_in(edit self, message: Message) {
   claim @late_messages == old @late_messages + Int(rules.is_late(was, (old self).held(), message))
   claim @dropped_parts
     == old @dropped_parts
-      + rules.lost((old @offsets).all(), message, @offsets.all())
-      + rules.lost((old @qualities).all(), message, @qualities.all())
+      + rules.lost((old @offsets).all(), message.tick, @offsets.all())
+      + rules.lost((old @qualities).all(), message.tick, @qualities.all())
+
+  spec before = @pending()
+  prove before.fixes.all_distinct(fix => fix.tick) by {
+    promises.held_ticks_rise(@fixes, before.fixes, was.run)
+  }
 
   tick = message.tick
   begins_a_tick =
     message.body is :position(_) and follow_tick(edit @newest, edit @late_streak, tick)
+  prove begins_a_tick == was.begins_a_tick(message)
+  prove @newest.agrees_with(now) and @late_streak.agrees_with(now)
   is_early = @newest.is_before(tick)
   match part_in(message) {
     none => {}
@@ -132,8 +141,20 @@ fn Grouper.take_in(edit self, message: Message) {
     some(part) => if not @queue.join(tick, part) { @late_messages = plus(@late_messages, 1) }
   }
 
+  spec after = @pending()
+  prove rules.fixes_follow(was, before, message, after.fixes)
+  prove rules.takes_in(was, before, message, @spread, after)
+  proof promises.fixes_stay_unmixed(@heard, @fixes, before, message, @spread, after)
+  proof promises.fixes_stay_in_place(@heard, @fixes, before, message, after.fixes)
+  proof promises.held_fixes_stay_in_order(@heard, @fixes, before, message, @spread, after.fixes)
   held = @queue.all()
   @queue.release(held.find_where(fix => not is_due(fix, @newest.run, tick, @spread)) else held.size)
+  prove @queue.released() + @held() == after.fixes
+  prove @fixes + @queue.released() + @held() == @fixes + after.fixes
+  prove timeline_of(@heard + [message]) == now
+  prove every fix in @held() { not rules.is_overdue(fix, now.run, tick, @spread) }
+  prove every fix in @held() { now.is_just_after(fix, @spread) }
+  proof promises.few_fixes_are_held(@fixes + @queue.released(), @held(), now, @spread)
   @heard = proof_only(@heard + [message])
   @fixes = proof_only(@fixes + @queue.released())
 }

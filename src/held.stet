@@ -2,6 +2,7 @@
 
 import ./fix { Fix, Part }
 import ./message { Position, Tick }
+import ./rules
 import ./spread { max_spread }
 
 // The newest tick can have a fix here, and so can each that's within the spread below it. One more
@@ -47,6 +48,16 @@ pub fn HeldFixes.push(edit self, fix: Fix) {
 
 // Gives a part to its tick's fix, unless that has one of its kind. Returns whether the fix is held.
 pub fn HeldFixes.join(edit self, tick: Tick, part: Part) -> Bool {
+  spec before = (old self).all()
+
+  claim result == any fix in before { fix.tick == tick }
+  claim @all().size == before.size
+  claim if before.all_distinct(fix => fix.tick) {
+    every at, fix in before {
+      @all()[at] == if fix.tick == tick { rules.with_part(fix, part) } else { fix }
+    }
+  }
+
   at = @all().find_last_where(fix => fix.tick == tick) else return false
   edit fix = @slots[@first_held + at]
   match part {

@@ -2,8 +2,11 @@
 // those that it has released or holds, and sort_all in proved.stet claims them of what a Sorter
 // reports.
 
-import ./fix { Fix, Part, carries }
+part proofs/promises
+
+import ./fix { Fix, Part, carries, part_in }
 import ./message { Message, Position, Tick }
+import ./rules { Pending }
 import ./timeline { Timeline, timeline_of }
 
 // Each part of a fix came in a message with that fix's tick.
@@ -80,57 +83,4 @@ pub spec fn placings_due(positions: [Message]) -> [Placing] {
 
 pub spec fn placing_of(now: Timeline) -> Placing {
   Placing { run: now.run, tick: now.tick, measured: now.measured }
-}
-
-// The rest of this file is only for the proofs.
-
-pub proof fn positions_that_never_went_back_are_in_time(heard: [Message]) {
-  claim every at, message in heard {
-    if message.body is :position(_) and no_position_is_after(heard[..at], message.tick) {
-      is_position_in_time(heard, at)
-    }
-  } by {
-    newest_tick_was_a_position(heard[..at])
-  }
-}
-
-proof fn newest_tick_was_a_position(heard: [Message]) {
-  claim timeline_of(heard).tick == 0 or any message in heard {
-    message.body is :position(_) and message.tick == timeline_of(heard).tick
-  }
-
-  if heard.size > 0 { newest_tick_was_a_position(heard[..heard.size - 1]) }
-}
-
-// Leaving out the corrections and sentences changes nothing that a position's fate depends on.
-proof fn positions_keep_their_course(heard: [Message]) {
-  spec all = timeline_of(heard)
-  spec alone = timeline_of(positions_in(heard))
-
-  claim all.run == alone.run and all.tick == alone.tick and all.late_ticks == alone.late_ticks
-  claim all.measured == alone.measured
-
-  last = heard.last() else return
-  earlier = heard[..heard.size - 1]
-  positions_keep_their_course(earlier)
-  prove heard == earlier + [last]
-  prove positions_in(heard)
-    == positions_in(earlier) + if last.body is :position(_) { [last] } else { [] }
-  prove last.body is not :position(_)
-    or alone == timeline_of(positions_in(earlier)).followed_by(last)
-}
-
-pub proof fn a_tick_that_begins_is_due(heard: [Message], message: Message) {
-  spec was = timeline_of(heard)
-  spec now = was.followed_by(message)
-
-  claim placings_due(positions_in(heard + [message]))
-    == placings_due(positions_in(heard))
-      + if was.begins_a_tick(message) { [placing_of(now)] } else { [] }
-
-  positions = positions_in(heard)
-  positions_keep_their_course(heard)
-  prove positions_in(heard + [message])
-    == positions + if message.body is :position(_) { [message] } else { [] }
-  prove (positions + [message])[..positions.size] == positions
 }

@@ -1,7 +1,9 @@
 // The rules in NOTES.md for what a message does to the fixes that are held and the parts that wait,
 // stated for claims to hold a Grouper to. None of this is compiled.
 
-import ./fix { Fix, Quality, part_in }
+part proofs/rules
+
+import ./fix { Fix, Part, Quality, part_in }
 import ./message { Message, Offset, Tick }
 import ./timeline { Timeline }
 import ./waiting { Early }
@@ -82,18 +84,29 @@ pub spec fn part_for<T: Plain>(waiting: [Early<T>], tick: Tick) -> T? {
   if waiting.find_where(early => early.tick == tick) is some(at) { waiting[at].part } else { none }
 }
 
-// How many of the parts that were waiting are neither waiting now, nor in the message's own fix.
-pub spec fn lost<T: Plain>(before: [Early<T>], message: Message, after: [Early<T>]) -> Int {
-  before.count(early => early.tick != message.tick and part_for(after, early.tick) is none)
+pub spec fn has_no_repeats<T: Plain>(waiting: [Early<T>]) -> Bool {
+  waiting.all_distinct(early => early.tick)
+}
+
+// How many of the parts that were waiting are neither waiting now, nor for the message's own tick.
+pub spec fn lost<T: Plain>(before: [Early<T>], tick: Tick, after: [Early<T>]) -> Int {
+  before.count(early => early.tick != tick and part_for(after, early.tick) is none)
+}
+
+pub spec fn joined(fix: Fix, message: Message) -> Fix {
+  if message.tick == fix.tick and part_in(message) is some(part) {
+    with_part(fix, part)
+  } else {
+    fix
+  }
 }
 
 // Of two parts of a kind, the first stays.
-pub spec fn joined(fix: Fix, message: Message) -> Fix {
-  if message.tick != fix.tick { return fix }
-  Fix {
-    ..fix,
-    offset: fix.offset else offset_in(message),
-    quality: fix.quality else quality_in(message),
+pub spec fn with_part(fix: Fix, part: Part) -> Fix {
+  match part {
+    :offset(offset) if fix.offset is none => Fix { ..fix, offset }
+    :quality(quality) if fix.quality is none => Fix { ..fix, quality }
+    else => fix
   }
 }
 
