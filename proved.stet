@@ -9,7 +9,7 @@ import ./src/message { Message }
 import ./src/promises
 import ./src/reading { messages_in, undecided_end }
 import ./src/timeline { timeline_of }
-import ./wiresort { Event, Fix, Scanner, Sorter }
+import ./wiresort { Event, Fix, Grouper, Scanner, Sorter }
 
 // A scanner's `delivered` is just what its callback has been given, once each and in order.
 pub fn push_calls_back(edit scanner: Scanner, chunk: [u8]) -> ProofOnly<List<Message>> {
@@ -25,6 +25,23 @@ pub fn flush_calls_back(edit scanner: Scanner) -> ProofOnly<List<Message>> {
 
   var given = scanner.delivered
   scanner.flush(message => note(edit given, message))
+  given
+}
+
+// In the same way, a grouper's `fixes` are just what its callback has been given.
+pub fn add_calls_back(edit grouper: Grouper, message: Message) -> ProofOnly<List<Fix>> {
+  claim result == grouper.fixes
+
+  var given = grouper.fixes
+  grouper.add(message, fix => note(edit given, fix))
+  given
+}
+
+pub fn grouper_flush_calls_back(edit grouper: Grouper) -> ProofOnly<List<Fix>> {
+  claim result == grouper.fixes
+
+  var given = grouper.fixes
+  grouper.flush(fix => note(edit given, fix))
   given
 }
 
@@ -48,9 +65,7 @@ pub fn scan_all(edit scanner: Scanner, chunks: [[u8]]) {
   proof reading.reading_resumes(joined(chunks), [], :has_ended)
 }
 
-fn note(edit given: ProofOnly<List<Message>>, message: Message) {
-  given = proof_only(given + [message])
-}
+fn note<T>(edit given: ProofOnly<List<T>>, item: T) { given = proof_only(given + [item]) }
 
 spec fn joined(chunks: [[u8]]) -> [u8] { chunks.flat_map(chunk => chunk) }
 

@@ -67,7 +67,7 @@ pub fn Grouper.new(spread: Spread = 0) -> Grouper {
 
 // Takes the next message, and reports each fix that it releases.
 pub fn Grouper.add(edit self, message: Message, report: fn(Fix)) {
-  claim @heard == old @heard + [message]
+  claim @has_taken_in(old self, message)
 
   @take_in(message)
   for ready in @queue.released() { report(ready) }
@@ -76,41 +76,21 @@ pub fn Grouper.add(edit self, message: Message, report: fn(Fix)) {
 // Reports every fix that's held, without waiting for the rest of its messages. The parts that are
 // waiting for a position go on waiting.
 pub fn Grouper.flush(edit self, report: fn(Fix)) {
+  claim @has_released_all(old self)
+  claim promises.no_tick_lacks_a_fix(@heard, @fixes)
+  claim promises.only_positions_decide(@heard, @fixes)
+
   @release_all()
   for ready in @queue.released() { report(ready) }
 }
 
-// Gives a message its place, and releases the fixes that are then due.
+// Gives a message its place, and releases the fixes that are then due. It takes no callback, so its
+// proof holds whatever a caller passes to `add`.
 fn Grouper.take_in(edit self, message: Message) {
   spec was = timeline_of(old @heard)
   spec now = was.followed_by(message)
 
-  claim @heard == old @heard + [message]
-  claim @fixes == old @fixes + @queue.released()
-
-  // A new run only begins where the positions' ticks go back.
-  claim if message.body is not :position(_) or message.tick >= was.tick {
-    @newest.run == old @newest.run
-  }
-
-  claim rules.takes_in(was, (old self).pending(), message, @spread, Pending {
-    ..@pending(),
-    fixes: @queue.released() + @held(),
-  })
-
-  // A fix goes when it's overdue, or as soon as it has both parts and no earlier one is held.
-  claim every fix in @queue.released() {
-    rules.is_overdue(fix, now.run, message.tick, @spread) or rules.has_both_parts(fix)
-  }
-
-  claim every fix in @held() { not rules.is_overdue(fix, now.run, message.tick, @spread) }
-  claim if @held().first() is some(oldest) { not rules.has_both_parts(oldest) }
-
-  claim @late_messages == old @late_messages + Int(rules.is_late(was, (old self).held(), message))
-  claim @dropped_parts
-    == old @dropped_parts
-      + rules.lost((old @offsets).all(), message.tick, @offsets.all())
-      + rules.lost((old @qualities).all(), message.tick, @qualities.all())
+  claim @has_taken_in(old self, message)
 
   spec before = @pending()
   prove before.fixes.all_distinct(fix => fix.tick) by {
@@ -160,11 +140,7 @@ fn Grouper.take_in(edit self, message: Message) {
 }
 
 fn Grouper.release_all(edit self) {
-  claim @heard == old @heard and @late_messages == old @late_messages
-  claim @dropped_parts == old @dropped_parts
-  claim @offsets.all() == (old @offsets).all() and @qualities.all() == (old @qualities).all()
-  claim @queue.released() == (old self).held() and @held().size == 0
-  claim @fixes == old @fixes + @queue.released()
+  claim @has_released_all(old self)
 
   @queue.release(@queue.all().size)
   @fixes = proof_only(@fixes + @queue.released())
@@ -218,6 +194,38 @@ pub spec fn Grouper.held(self) -> [Fix] { @queue.all() }
 
 spec fn Grouper.pending(self) -> Pending {
   Pending { fixes: @held(), offsets: @offsets.all(), qualities: @qualities.all() }
+}
+
+// Whether it's what the rules make of `before` and a message.
+spec fn Grouper.has_taken_in(self, before: Grouper, message: Message) -> Bool {
+  was = timeline_of(before.heard)
+  released = @queue.released()
+  taken_in = Pending { ..@pending(), fixes: released + @held() }
+  dropped_parts = rules.lost(before.offsets.all(), message.tick, @offsets.all())
+    + rules.lost(before.qualities.all(), message.tick, @qualities.all())
+
+  // A new run only begins where the positions' ticks go back.
+  goes_back = message.body is :position(_) and message.tick < was.tick
+
+  @spread == before.spread
+    and @heard == before.heard + [message]
+    and @fixes == before.fixes + released
+    and (goes_back or @newest.run == before.newest.run)
+    and rules.takes_in(was, before.pending(), message, @spread, taken_in)
+    and rules.releases(was.followed_by(message).run, message.tick, @spread, released, @held())
+    and @late_messages == before.late_messages + Int(rules.is_late(was, before.held(), message))
+    and @dropped_parts == before.dropped_parts + dropped_parts
+}
+
+// Whether it has released all that `before` held, and changed nothing else.
+spec fn Grouper.has_released_all(self, before: Grouper) -> Bool {
+  @spread == before.spread
+    and @heard == before.heard
+    and @queue.released() == before.held()
+    and @fixes == before.fixes + before.held()
+    and @pending() == Pending { ..before.pending(), fixes: [] }
+    and @late_messages == before.late_messages
+    and @dropped_parts == before.dropped_parts
 }
 
 spec fn Newest.agrees_with(self, told: Timeline) -> Bool {

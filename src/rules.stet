@@ -118,6 +118,13 @@ pub spec fn quality_in(message: Message) -> Quality? {
   if part_in(message) is some(:quality(quality)) { quality } else { none }
 }
 
+// A fix goes when it's overdue, or as soon as it has both parts and no earlier one is held.
+pub spec fn releases(run: Int, tick: Tick, spread: Int, released: [Fix], held: [Fix]) -> Bool {
+  (every fix in released { is_overdue(fix, run, tick, spread) or has_both_parts(fix) })
+    and (every fix in held { not is_overdue(fix, run, tick, spread) })
+    and (held.size == 0 or not has_both_parts(held[0]))
+}
+
 // Whether a fix can't be held past a message with this tick, which leaves the ticks in this run.
 pub spec fn is_overdue(fix: Fix, run: Int, tick: Tick, spread: Int) -> Bool {
   fix.run != run or tick > fix.tick + spread
