@@ -9,7 +9,7 @@ import ./src/message { Message }
 import ./src/promises
 import ./src/reading { messages_in, undecided_end }
 import ./src/timeline { timeline_of }
-import ./wiresort { Event, Fix, Grouper, Scanner, Sorter }
+import ./wiresort { Event, Fix, Grouper, Scanner, Sorter, Spread }
 
 // A scanner's `delivered` is just what its callback has been given, once each and in order.
 pub fn push_calls_back(edit scanner: Scanner, chunk: [u8]) -> ProofOnly<List<Message>> {
@@ -96,6 +96,7 @@ pub fn push_reports(edit sorter: Sorter, chunk: [u8], edit reported: Reported) {
   claim reported.messages == sorter.scanner.delivered
   claim sorter.grouper.heard == sorter.scanner.delivered
   claim reported.fixes == sorter.grouper.fixes
+  claim sorter.grouper.flushes == (old sorter).grouper.flushes
 
   sorter.push(chunk, event => reported.note(event))
 }
@@ -105,6 +106,7 @@ pub fn flush_reports(edit sorter: Sorter, edit reported: Reported) {
   claim reported.messages == sorter.scanner.delivered
   claim sorter.grouper.heard == sorter.scanner.delivered
   claim reported.fixes == sorter.grouper.fixes
+  claim sorter.grouper.flushes == (old sorter).grouper.flushes + [reported.messages]
 
   sorter.flush(event => reported.note(event))
 }
@@ -113,6 +115,8 @@ pub fn flush_reports(edit sorter: Sorter, edit reported: Reported) {
 pub fn sort_next(edit sorter: Sorter, chunks: [[u8]], edit reported: Reported) {
   spec earlier = (old reported).messages
   spec earlier_bytes = (old sorter).counts().total_bytes()
+  spec spread = (old sorter).grouper.spread
+  spec flushes = (old sorter).grouper.flushes
 
   // It leaves the sorter ready for another stream, so these laws hold after any number of flushes.
   proved require reported.is_all_of(sorter) and sorter.held_bytes() == 0
@@ -126,9 +130,16 @@ pub fn sort_next(edit sorter: Sorter, chunks: [[u8]], edit reported: Reported) {
   claim promises.no_tick_lacks_a_fix(reported.messages, reported.fixes)
   claim promises.only_positions_decide(reported.messages, reported.fixes)
 
+  // The only flush that can cost a fix a part is the one at the end of each stream.
+  claim sorter.grouper.spread == spread and sorter.grouper.flushes == flushes + [reported.messages]
+  claim promises.no_part_is_missed(
+    reported.messages, sorter.grouper.flushes, spread, reported.fixes,
+  )
+
   for done, chunk in chunks {
     // This makes the claims of the scanner and the grouper true of what the callback was given.
     invariant reported.is_all_of(sorter)
+    invariant sorter.grouper.spread == spread and sorter.grouper.flushes == flushes
     invariant sorter.scanner.delivered
       == earlier + messages_in(joined(chunks[..done]), :may_continue)
     invariant sorter.scanner.held() == undecided_end(joined(chunks[..done]))
@@ -144,7 +155,7 @@ pub fn sort_next(edit sorter: Sorter, chunks: [[u8]], edit reported: Reported) {
 }
 
 // Sorts a new sorter's first stream.
-pub fn sort_all(chunks: [[u8]]) -> (Sorter, Reported) {
+pub fn sort_all(spread: Spread, chunks: [[u8]]) -> (Sorter, Reported) {
   spec counts = result.0.counts()
   spec messages = result.1.messages
   spec fixes = result.1.fixes
@@ -173,13 +184,25 @@ pub fn sort_all(chunks: [[u8]]) -> (Sorter, Reported) {
   // No correction or sentence changes which positions get a fix, or in which run.
   claim promises.only_positions_decide(messages, fixes)
 
+  // While the messages stay within the spread, each fix has the first parts sent for its tick.
+  claim if promises.stays_within(messages, spread) {
+    every fix in fixes { promises.has_first_parts(messages, fix) }
+  }
+
   claim never allocates
   claim terminates
 
-  var sorter = Sorter.new(), reported = Reported {}
+  var sorter = Sorter.new(spread), reported = Reported {}
   sort_next(edit sorter, chunks, edit reported)
   proof promises.positions_that_never_went_back_are_in_time(reported.messages)
   (sorter, reported)
+}
+
+// The spread never changes which positions get a fix, in which run, or in what order.
+pub proof fn the_spread_places_no_fix(one: Spread, another: Spread, chunks: [[u8]]) {
+  claim if sort_all(one, chunks) returns first and sort_all(another, chunks) returns second {
+    promises.placings_of(first.1.fixes) == promises.placings_of(second.1.fixes)
+  }
 }
 
 // No chunk can crash a sorter in any state, short of overflowing a count.

@@ -24,15 +24,17 @@ pub type Grouper {
   pub readonly late_messages: Int = 0,
   // The corrections and SAT sentences that waited for a position, and were dropped or replaced.
   pub readonly dropped_parts: Int = 0,
-  // All the messages that it has been given, and the fixes that it has released. They're only for
-  // claims.
+  // All the messages that it has been given, the fixes that it has released, and the messages that
+  // it had been given at each flush. They're only for claims.
   pub readonly heard: ProofOnly<List<Message>> = proof_only([]),
   pub readonly fixes: ProofOnly<List<Fix>> = proof_only([]),
+  pub readonly flushes: ProofOnly<List<List<Message>>> = proof_only([]),
 }
   claim promises.no_fix_mixes_ticks(@heard, @fixes + @held())
   claim promises.fixes_rise(@fixes + @held())
   claim promises.no_tick_lacks_a_fix(@heard, @fixes + @held())
   claim promises.only_positions_decide(@heard, @fixes + @held())
+  claim promises.no_part_is_missed(@heard, @flushes, @spread, @fixes)
   // A fix is only held while it's within the spread of the newest tick.
   claim every fix in @held() { timeline_of(@heard).is_just_after(fix, @spread) }
   claim @held().size <= @spread + 1
@@ -42,6 +44,7 @@ pub type Grouper {
   // The others tie its state to that history.
   claim promises.none_is_ahead(@heard, @fixes + @held())
   claim promises.waiting_parts_were_sent(@heard, @pending())
+  claim promises.first_parts_are_safe(@heard, @flushes, @spread, @fixes, @pending())
   claim @newest.agrees_with(timeline_of(@heard))
   claim @late_streak.agrees_with(timeline_of(@heard))
 
@@ -135,15 +138,29 @@ fn Grouper.take_in(edit self, message: Message) {
   prove every fix in @held() { not rules.is_overdue(fix, now.run, tick, @spread) }
   prove every fix in @held() { now.is_just_after(fix, @spread) }
   proof promises.few_fixes_are_held(@fixes + @queue.released(), @held(), now, @spread)
+  proof promises.a_message_keeps_parts_safe(
+    @heard,
+    @flushes,
+    @spread,
+    @fixes,
+    before,
+    message,
+    @queue.released(),
+    @pending(),
+  )
   @heard = proof_only(@heard + [message])
   @fixes = proof_only(@fixes + @queue.released())
+  proof promises.safe_parts_are_not_missed(@heard, @flushes, @spread, @fixes, @pending())
 }
 
 fn Grouper.release_all(edit self) {
   claim @has_released_all(old self)
 
+  proof promises.a_flush_keeps_parts_safe(@heard, @flushes, @spread, @fixes, @pending())
   @queue.release(@queue.all().size)
   @fixes = proof_only(@fixes + @queue.released())
+  @flushes = proof_only(@flushes + [@heard])
+  proof promises.safe_parts_are_not_missed(@heard, @flushes, @spread, @fixes, @pending())
 }
 
 // Whether the oldest held fix goes, after a message with this tick.
@@ -210,6 +227,7 @@ spec fn Grouper.has_taken_in(self, before: Grouper, message: Message) -> Bool {
   @spread == before.spread
     and @heard == before.heard + [message]
     and @fixes == before.fixes + released
+    and @flushes == before.flushes
     and (goes_back or @newest.run == before.newest.run)
     and rules.takes_in(was, before.pending(), message, @spread, taken_in)
     and rules.releases(was.followed_by(message).run, message.tick, @spread, released, @held())
@@ -223,6 +241,7 @@ spec fn Grouper.has_released_all(self, before: Grouper) -> Bool {
     and @heard == before.heard
     and @queue.released() == before.held()
     and @fixes == before.fixes + before.held()
+    and @flushes == before.flushes + [@heard]
     and @pending() == Pending { ..before.pending(), fixes: [] }
     and @late_messages == before.late_messages
     and @dropped_parts == before.dropped_parts

@@ -2,12 +2,13 @@
 // those that it has released or holds, and sort_all in proved.stet claims them of what a Sorter
 // reports.
 
-part proofs/promises
+part proofs/first_parts, proofs/promises
 
-import ./fix { Fix, Part, carries, part_in }
-import ./message { Message, Position, Tick }
+import ./fix { Fix, Part, Quality, carries, part_in }
+import ./message { Message, Offset, Position, Tick }
 import ./rules { Pending }
 import ./timeline { Timeline, timeline_of }
+import ./waiting { Early }
 
 // Each part of a fix came in a message with that fix's tick.
 pub spec fn no_fix_mixes_ticks(heard: [Message], fixes: [Fix]) -> Bool {
@@ -83,4 +84,47 @@ pub spec fn placings_due(positions: [Message]) -> [Placing] {
 
 pub spec fn placing_of(now: Timeline) -> Placing {
   Placing { run: now.run, tick: now.tick, measured: now.measured }
+}
+
+// While the messages stay within the spread, each fix has the first correction and the first SAT
+// sentence sent for its tick. If a flush came after its position, it may only have those that came
+// before that. `flushes` has the messages that had come at each flush.
+pub spec fn no_part_is_missed(
+  heard: [Message],
+  flushes: [List<Message>],
+  spread: Int,
+  fixes: [Fix],
+) -> Bool {
+  not stays_within(heard, spread)
+    or every fix in fixes { has_first_parts(heard, fix) or was_flushed(flushes, fix) }
+}
+
+// Positions never go back, and no message's tick is more than the spread below an earlier one's.
+pub spec fn stays_within(heard: [Message], spread: Int) -> Bool {
+  every at, later in heard {
+    (every earlier in heard[..at] { earlier.tick <= later.tick + spread })
+      and (later.body is not :position(_) or no_position_is_after(heard[..at], later.tick))
+  }
+}
+
+pub spec fn has_first_parts(heard: [Message], fix: Fix) -> Bool {
+  fix.offset == first_offset(heard, fix.tick) and fix.quality == first_quality(heard, fix.tick)
+}
+
+spec fn was_flushed(flushes: [List<Message>], fix: Fix) -> Bool {
+  any heard in flushes {
+    was_sent(heard, fix.tick, :measured(fix.measured)) and has_first_parts(heard, fix)
+  }
+}
+
+spec fn first_offset(heard: [Message], tick: Tick) -> Offset? {
+  last = heard.last() else return none
+  first_offset(heard[..heard.size - 1], tick)
+    else if last.tick == tick { rules.offset_in(last) } else { none }
+}
+
+spec fn first_quality(heard: [Message], tick: Tick) -> Quality? {
+  last = heard.last() else return none
+  first_quality(heard[..heard.size - 1], tick)
+    else if last.tick == tick { rules.quality_in(last) } else { none }
 }

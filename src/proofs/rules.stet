@@ -33,3 +33,13 @@ pub proof fn the_rest_are_lost<T: Plain + Equal>(before: [Early<T>], tick: Tick,
       == (tick < early.tick <= tick + spread)
   }
 }
+
+pub proof fn kept_parts_are_found<T: Plain + Equal>(
+  waiting: [Early<T>],
+  newest: Tick,
+  spread: Int,
+  tick: Tick,
+) {
+  claim part_for(kept_by(waiting, newest, spread), tick)
+    == if newest < tick <= newest + spread { part_for(waiting, tick) } else { none }
+}
