@@ -11,7 +11,7 @@ fn main() {
   for load in loads.all() {
     print_row(
       load.name,
-      chunk_sizes.map(size => time_per_byte(load.wire, size, stream_size).to_fixed(2)),
+      chunk_sizes.map(size => time_per_byte(load.wire, size, stream_size, load.spread).to_fixed(2)),
     )
   }
 }

@@ -32,7 +32,8 @@ fn main() {
     for chunk_size in [1, 64, 1025, stream_size] {
       var best = F64.infinity()
       for _ in 0..tries {
-        best = min(best, loads.time_per_byte(wire, chunk_size, stream_size) / time_per_crc())
+        per_byte = loads.time_per_byte(wire, chunk_size, stream_size, load.spread)
+        best = min(best, per_byte / time_per_crc())
         if best <= most_crcs_per_byte { break }
       }
 
