@@ -88,8 +88,8 @@ pub fn Grouper.flush(edit self, report: fn(Fix)) {
 }
 
 // Gives a message its place, and releases the fixes that are then due. It takes no callback, so its
-// proof holds whatever a caller passes to `add`.
-fn Grouper.take_in(edit self, message: Message) {
+// proof holds whatever a caller passes to `add`. Ordinary streams are faster with it inline.
+inline fn Grouper.take_in(edit self, message: Message) {
   spec was = timeline_of(old @heard)
   spec now = was.followed_by(message)
 
