@@ -96,14 +96,10 @@ inline fn Grouper.take_in(edit self, message: Message) {
   claim @has_taken_in(old self, message)
 
   spec before = @pending()
-  prove before.fixes.all_distinct(fix => fix.tick) by {
-    promises.held_ticks_rise(@fixes, before.fixes, was.run)
-  }
-
+  proof promises.held_ticks_rise(@fixes, before.fixes, was.run)
   tick = message.tick
   begins_a_tick =
     message.body is :position(_) and follow_tick(edit @newest, edit @late_streak, tick)
-  prove begins_a_tick == was.begins_a_tick(message)
   prove @newest.agrees_with(now) and @late_streak.agrees_with(now)
   is_early = @newest.is_before(tick)
   match part_in(message) {
@@ -125,18 +121,13 @@ inline fn Grouper.take_in(edit self, message: Message) {
   }
 
   spec after = @pending()
-  prove rules.fixes_follow(was, before, message, after.fixes)
   prove rules.takes_in(was, before, message, @spread, after)
   proof promises.fixes_stay_unmixed(@heard, @fixes, before, message, @spread, after)
   proof promises.fixes_stay_in_place(@heard, @fixes, before, message, after.fixes)
   proof promises.held_fixes_stay_in_order(@heard, @fixes, before, message, @spread, after.fixes)
   held = @queue.all()
   @queue.release(held.find_where(fix => not is_due(fix, @newest.run, tick, @spread)) else held.size)
-  prove @queue.released() + @held() == after.fixes
   prove @fixes + @queue.released() + @held() == @fixes + after.fixes
-  prove timeline_of(@heard + [message]) == now
-  prove every fix in @held() { not rules.is_overdue(fix, now.run, tick, @spread) }
-  prove every fix in @held() { now.is_just_after(fix, @spread) }
   proof promises.few_fixes_are_held(@fixes + @queue.released(), @held(), now, @spread)
   proof promises.a_message_keeps_parts_safe(
     @heard,
@@ -160,7 +151,6 @@ fn Grouper.release_all(edit self) {
   @queue.release(@queue.all().size)
   @fixes = proof_only(@fixes + @queue.released())
   @flushes = proof_only(@flushes + [@heard])
-  proof promises.safe_parts_are_not_missed(@heard, @flushes, @spread, @fixes, @pending())
 }
 
 // Whether the oldest held fix goes, after a message with this tick.

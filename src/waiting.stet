@@ -27,7 +27,6 @@ pub fn Waiting.hold(edit self, tick: Tick, part: T, spread: Spread) -> Bool {
   claim Int(result) == rules.lost((old self).all(), tick, @all())
   claim @size + Int(result) <= old @size + 1
 
-  spec before = @all()
   if @all().any(early => early.tick == tick) { return false }
   if @size <= spread {
     @slots[@size] = Early { tick, part }
@@ -44,8 +43,6 @@ pub fn Waiting.hold(edit self, tick: Tick, part: T, spread: Spread) -> Bool {
   }
 
   @slots[lowest] = Early { tick, part }
-  prove @all() == before.with_item_at(lowest, Early { tick, part })
-  proof rules.one_is_replaced(before, lowest, Early { tick, part })
   true
 }
 

@@ -74,12 +74,6 @@ pub proof fn a_flush_keeps_parts_safe(
     ..pending,
     fixes: [],
   })
-
-  if not stays_within(heard, spread) { return }
-  prove (flushes + [heard])[flushes.size] == heard
-  prove every fix in pending.fixes { is_unmixed(heard, fix) }
-  prove every fix in pending.fixes { was_flushed(flushes + [heard], fix) }
-  prove every fix in fixes { is_final(heard, flushes + [heard], spread, fix) }
 }
 
 pub proof fn a_message_keeps_parts_safe(
@@ -107,8 +101,6 @@ pub proof fn a_message_keeps_parts_safe(
 
   if not stays_within(all, spread) { return }
   one_more_stays_within(heard, message, spread)
-  prove all[..heard.size] == heard
-  prove highest_tick(all) == max(highest_tick(heard), Int(message.tick))
   prove every tick: Tick {
     first_offset(all, tick)
         == (first_offset(heard, tick)
@@ -119,14 +111,8 @@ pub proof fn a_message_keeps_parts_safe(
   }
 
   prove first_parts_wait(heard, spread, before)
-  prove every fix in fixes { is_final(all, flushes, spread, fix) }
-  prove every fix in before.fixes { has_first_parts(all, rules.joined(fix, message)) }
   prove every fix in taken_in.fixes { has_first_parts(all, fix) and fix.run == was.run }
-  prove every at, fix in released { taken_in.fixes[at] == fix }
-  prove every at, fix in after.fixes { taken_in.fixes[released.size + at] == fix }
-  prove every fix in released { is_final(all, flushes, spread, fix) }
 
-  prove timeline_of(all) == was.followed_by(message)
   needed_parts_stay(
     was,
     before.offsets,
@@ -145,7 +131,6 @@ pub proof fn a_message_keeps_parts_safe(
     after.qualities,
     highest_tick(all),
   )
-  prove first_parts_wait(all, spread, after)
 }
 
 proof fn one_more_stays_within(heard: [Message], message: Message, spread: Int) {
@@ -156,11 +141,6 @@ proof fn one_more_stays_within(heard: [Message], message: Message, spread: Int) 
   claim stays_within(heard, spread) and can_come(heard, message.tick, spread)
   claim was.followed_by(message).run == was.run
   claim message.body is not :position(_) or was.tick <= message.tick
-
-  all = heard + [message]
-  prove all[heard.size] == message and all[..heard.size] == heard
-  prove every at, earlier in heard { all[at] == earlier and all[..at] == heard[..at] }
-  newest_tick_was_a_position(heard)
 }
 
 // A message leaves the first part waiting for each tick that's still ahead, and can still come.
@@ -184,9 +164,7 @@ proof fn needed_parts_stay<T: Plain + Equal>(
         == (rules.part_for(before, tick) else if message.tick == tick { said } else { none })
     }
   } by {
-    if was.begins_a_tick(message) {
-      rules.kept_parts_are_found(before, message.tick, spread, tick)
-    } else if said is some(part) and was.is_before(message.tick) {
+    if said is some(part) and was.is_before(message.tick) {
       only_a_spent_tick_is_replaced(
         before,
         Early { tick: message.tick, part },

@@ -28,15 +28,6 @@ pub proof fn fixes_stay_unmixed(
 
   claim no_fix_mixes_ticks(heard + [message], fixes + after.fixes)
   claim waiting_parts_were_sent(heard + [message], after)
-
-  all = heard + [message]
-  prove all[heard.size] == message
-  prove if part_in(message) is some(part) { was_sent(all, message.tick, part) }
-  prove every fix in fixes { is_unmixed(all, fix) }
-  prove every fix in before.fixes { is_unmixed(all, fix) }
-  prove waiting_parts_were_sent(all, before)
-  prove every fix in before.fixes { is_unmixed(all, rules.joined(fix, message)) }
-  prove every fix in after.fixes { is_unmixed(all, fix) }
 }
 
 // A part changes no fix's place, and a position that begins a tick adds one at the end.
@@ -60,7 +51,6 @@ pub proof fn fixes_stay_in_place(
   claim no_tick_lacks_a_fix(heard + [message], later)
   claim only_positions_decide(heard + [message], later)
 
-  prove timeline_of(heard + [message]) == now
   prove every at, fix in earlier {
     later[at].run == fix.run and later[at].tick == fix.tick and later[at].measured == fix.measured
   }
@@ -69,10 +59,6 @@ pub proof fn fixes_stay_in_place(
     == placings_of(earlier) + if was.begins_a_tick(message) { [placing_of(now)] } else { [] }
   a_tick_that_begins_is_due(heard, message)
   newest_tick_was_in_time(heard)
-  prove every at in 0..heard.size { (heard + [message])[..at + 1] == heard[..at + 1] }
-  prove if now.measured is not none {
-    any fix in later { now.is_stamped_on(fix) }
-  }
 }
 
 proof fn newest_tick_was_in_time(heard: [Message]) {
@@ -91,8 +77,6 @@ pub proof fn held_ticks_rise(fixes: [Fix], held: [Fix], run: Int) {
   claim every later in 0..held.size {
     every earlier in 0..later { held[earlier].tick < held[later].tick }
   }
-
-  prove every at, fix in held { (fixes + held)[fixes.size + at] == fix }
 }
 
 // If a held fix isn't overdue, nor is any after it.
@@ -122,9 +106,6 @@ pub proof fn held_fixes_stay_in_order(
   claim every fix in after {
     rules.is_overdue(fix, now.run, message.tick, spread) or now.is_just_after(fix, spread)
   }
-
-  held_ticks_rise(fixes, before.fixes, was.run)
-  prove every at, fix in before.fixes { (fixes + before.fixes)[fixes.size + at] == fix }
 }
 
 pub proof fn few_fixes_are_held(fixes: [Fix], held: [Fix], now: Timeline, spread: Int) {
@@ -133,7 +114,6 @@ pub proof fn few_fixes_are_held(fixes: [Fix], held: [Fix], now: Timeline, spread
 
   claim held.size <= spread + 1
 
-  held_ticks_rise(fixes, held, now.run)
   pigeonhole_in_range(held, fix => fix.tick, now.tick - spread, now.tick + 1)
 }
 
@@ -166,9 +146,6 @@ proof fn positions_keep_their_course(heard: [Message]) {
   last = heard.last() else return
   earlier = heard[..heard.size - 1]
   positions_keep_their_course(earlier)
-  prove heard == earlier + [last]
-  prove positions_in(heard)
-    == positions_in(earlier) + if last.body is :position(_) { [last] } else { [] }
   prove last.body is not :position(_)
     or alone == timeline_of(positions_in(earlier)).followed_by(last)
 }
@@ -181,9 +158,5 @@ pub proof fn a_tick_that_begins_is_due(heard: [Message], message: Message) {
     == placings_due(positions_in(heard))
       + if was.begins_a_tick(message) { [placing_of(now)] } else { [] }
 
-  positions = positions_in(heard)
   positions_keep_their_course(heard)
-  prove positions_in(heard + [message])
-    == positions + if message.body is :position(_) { [message] } else { [] }
-  prove (positions + [message])[..positions.size] == positions
 }
