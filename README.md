@@ -1,5 +1,5 @@
 # wiresort
-Separates the text sentences, binary fixes and correction frames that share one noisy wire, and groups them into one position fix per tick. Any format's start marker can occur inside another's data, so each marker only begins a candidate. If that fails its check, the scan resumes at the next byte, and finds the messages that it was hiding. A sorter takes about 2 KB, and never uses the heap.
+Separates the text sentences, binary fixes and correction frames that share one noisy wire, and groups them into one position fix per tick. Any format's start marker can occur inside another's data, so each marker only begins a candidate. If that fails its check, the scan resumes at the next byte, and finds the messages that it was hiding. A sorter takes about 3.5 KB, whatever its spread, and never uses the heap.
 
 Add it to a program with `stet add PATH/TO/THIS/FOLDER bus/wiresort`.
 
@@ -32,18 +32,31 @@ tick 7 is at 1200, -300
 
 | Call | What it does |
 |-|-|
+| `Sorter.new(spread)` | Makes a sorter whose fixes wait for parts that are up to `spread` ticks out of step. That's from 0 to 20, and 0 if you leave it out. |
 | `push(chunk, report)` | Takes any number of bytes, and reports each message and fix that's ready. `report` can't fail, and has to copy any text or station data that it keeps. |
 | `flush(report)` | Reports all that's held back. A false start can hold up messages for as long as 1,024 bytes take, so call this when the wire falls quiet or ends. Don't call it after every read, since half a message becomes noise. |
 | `counts()` | The messages, message bytes, noise bytes and false starts so far. |
 | `held_bytes()` | The bytes that aren't counted yet, which are under 1,024. |
 | `late_messages()` | The messages that came too late for their tick's fix. |
+| `dropped_parts()` | The parts that came early and waited for a position, but were dropped or replaced. |
 
-A fix has its tick's position, and the same tick's correction and `SAT` sentence if they arrived in time. It's reported once it has all three, or any message with a later tick arrives, or you flush. A tick with no position has no fix. The sorter's halves, `Scanner` and `Grouper`, can also be used alone.
+A fix has its tick's position, and the same tick's *parts*, its correction and `SAT` sentence, if they arrived in time. It's held until it has both and no earlier fix is held, or any message arrives whose tick is more than the spread above its own, or the ticks restart, or you flush. A tick with no position has no fix. The sorter's halves, `Scanner` and `Grouper`, can also be used alone. A `Grouper` takes a spread too, and its `add` and `flush` report fixes to a callback.
 
-Only positions decide which tick is the newest, so no correction or sentence can cost a position its fix. A position that comes after one with a later tick is late, and gets no fix unless it shows a restart (see Limits). So if fixes stop coming, look at `late_messages()`.
+Only positions decide which tick is the newest, so no correction, sentence or spread can cost a position its fix. A position that comes after one with a later tick is late, even within the spread, and gets no fix unless it shows a restart (see Limits). So if fixes stop coming, look at `late_messages()`.
+
+## Choosing a spread
+Suppose that positions never go back, and no message's tick is more than the spread below any earlier message's. Then each fix has the first correction and `SAT` sentence sent for its tick, unless you flush between its position and that part. So corrections that run up to three ticks behind, or ahead, need `Sorter.new(spread: 3)`. If they run two behind while sentences run two ahead, that takes 4.
+
+To find the spread that a receiver needs, start at 0 and watch the two counts. Raise it until they stop falling, and use the smallest that gets them there. They may not move at all until it's wide enough, so try 20 to see how low they can go.
+- **`late_messages()` rises when parts run further behind than the spread.** Parts that run too far ahead can raise it too, since they send fixes on before their other parts have come. No spread helps a late position, a part whose position was lost, or a repeat that comes after its fix has gone.
+- **`dropped_parts()` rises when parts run further ahead than the spread.** No spread helps an early part whose position was lost.
+
+**The cost is delay.** Fixes come in order, so one missing part holds up its own fix and all those behind it, even complete ones, until a message comes that's more than the spread later. At ten ticks a second, a spread of 20 can make that about two seconds. If a receiver sends no `SAT` sentences, every fix waits that long. Messages are never delayed by the spread.
+
+A spread's type is `Spread`, so `Sorter.new(21)` doesn't compile, and passing an Int that turns out to be out of range panics. For a number from a setting, use `Spread.of(number)`, which returns none unless it's from 0 to 20.
 
 ## Which orders give corrected fixes
-While ticks never go back, each tick's messages can come in any order, and its correction is used unless you flush between the position and it. In general, it depends on where the correction falls. `P10` is the position for tick 10, `C10` its correction and `S10` its `SAT` sentence.
+While ticks never go back, each tick's messages can come in any order, and its correction is used unless you flush between the position and it. In general, it depends on where the correction falls. This table is for a spread of 0. `P10` is the position for tick 10, `C10` its correction and `S10` its `SAT` sentence.
 
 | The correction comes | For example | Tick 10's fix |
 |-|-|-|
@@ -53,9 +66,9 @@ While ticks never go back, each tick's messages can come in any order, and its c
 | Early, but another position begins a tick first | `C10 P9 P10` | Uncorrected, since the correction is dropped |
 | Early, but an early correction for another tick follows it | `P9 C10 C11 P10` | Uncorrected, since only one can wait |
 
-A correction is early if its tick is later than the newest position's, or no position has come. One for an earlier tick is late, even after a restart that hasn't been seen yet. The same goes for `SAT` sentences.
+A correction is early if its tick is later than the newest position's, or no position has come. Any other is late unless a fix is held for its tick, even after a restart that hasn't been seen yet. There's room for one more early correction than the spread, and after that a new one replaces the one with the lowest tick. A position that begins a tick keeps those that are above it by no more than the spread. The same goes for `SAT` sentences.
 
-A correction that's dropped or replaced isn't counted as late, so a receiver that always sends `C11 P10 C12 P11` gives no corrected fix and no late message. Look at a fix's `offset` to see whether it was corrected.
+A correction that's dropped or replaced is counted by `dropped_parts()`, and not as late. So a receiver that always sends `C11 P10 C12 P11` shows there, and needs a spread of 1. Look at a fix's `offset` to see whether it was corrected.
 
 ## The demo
 demo/ is a sightseeing bus's commentary box, with a simulated receiver that damages one frame in ten:
@@ -76,6 +89,7 @@ demo/ is a sightseeing bus's commentary box, with a simulated receiver that dama
 ## Limits
 - **A false start that passes its check is a message,** and what's inside it is its data, since nothing on the wire tells it from a real one. Noise manages that about once in four billion well-formed false starts, and someone who forges a check can do it at will. For example, a sentence that's cut off after `$000620F9,SAT,5,909` swallows any short sentence that comes next.
 - **Restarts aren't announced.** Three late positions in a row, with rising ticks, begin a new run, which a fix's `run` counts. The first two get no fix, and one stray position from the far future costs the same two. A restart goes unseen if the ticks reach the old one before three positions have come, and then a fix can join messages with the same tick from both sides of it.
+- **After a restart that goes back only a few ticks, a part can join a held fix with its tick from before the restart.** With a spread of 3, `P10 P11 P12 P9 P10 C10 P11` gives the new `C10` to the old fix for tick 10. In the same way, a part that was waiting before the restart can join a fix of the new run, if it's within the spread of the position that begins that run.
 - **A replay of three old positions counts as a restart,** even from inside a damaged correction. Old positions then come as fixes of a new run.
 - **Only the three formats above are read,** and anything else is noise. A sentence holds at most 100 characters, and a correction 1,008 bytes of station data, so no frame is over 1,024 bytes.
 
@@ -89,6 +103,8 @@ These are nanoseconds a byte on one Xeon core, over 150 MB, which is about a day
 | Nested false sentences | 5 | 6 | 46 |
 | A false correction at every third byte | 21 | 21 | 29 |
 
+Those have a spread of 0. With a spread of 20, the streams that keep the most fixes held or parts waiting cost less than the nested false sentences do.
+
 ## What's proved
 **Frames** (src/format.stet has the formats, as the claims state them)
 - `encode` writes the formats above, and refuses just the messages that are outside their limits.
@@ -101,24 +117,27 @@ These are nanoseconds a byte on one Xeon core, over 150 MB, which is about a day
 - Each message that's reported has its own intact frame in the stream, and they come in that order.
 - Every byte is counted once. Message bytes are the sizes of the reported frames, and noise bytes are all the rest.
 
-**Fixes** (src/promises.stet and src/timeline.stet)
+**Fixes** (src/promises.stet, src/timeline.stet and src/rules.stet), at every spread
 - Each part of a fix comes from a reported message with that fix's tick.
 - Fixes have rising ticks within a run, so no tick gets two. A run begins at the third rising late position in a row (NOTES.md), and at no other time.
-- Which positions get a fix, and in which run, depends only on the positions. By the next flush, the fixes are those that the positions alone would give, apart from their corrections and `SAT` sentences.
+- Which positions get a fix, in which run and in what order, depends only on the positions, and not on the spread. By the next flush, the fixes are those that the positions alone would give, apart from their corrections and `SAT` sentences.
 - By then, there's a fix for the tick of every position that came in time. That includes every position whose tick is no lower than any earlier position's.
-- A `Grouper` gives each fix as soon as it has all three parts, or a message with a later tick arrives, or a run begins, or it's flushed. The fix has the first part of each kind that waited for its position or came after it, by the rules in NOTES.md. A message that's late by those rules adds one to its count, and no other does.
-- A `Sorter` gives its grouper every message, reports every fix, and returns that count from `late_messages()`. It only flushes its grouper when you flush, after the messages that were held up.
+- If positions have never gone back, and no message's tick has been more than the spread below an earlier one's, each fix has the first correction and the first `SAT` sentence sent for its tick. If a flush came after its position, it may only have those that came before the flush.
+- A `Grouper` gives each fix as soon as it has both parts and no earlier fix is held, or a message more than the spread later arrives, or a run begins, or it's flushed, and no sooner. The fix has the first part of each kind that waited for its position or came while it was held, by the rules in NOTES.md.
+- A message that's late by those rules adds one to the late count, and no other does. Parts wait, and are dropped or replaced, by those rules, and each that is adds one to the dropped count. Nothing else does.
+- A `Sorter` gives its grouper the spread and every message, reports every fix, and returns those counts from `late_messages()` and `dropped_parts()`. It only flushes its grouper when you flush, after the messages that were held up.
 
 **Work and crashes**
 - A push or a flush works out at most one CRC, of under 1 KB, for each byte that it counts. It looks at no more than one candidate for each of those bytes, plus two for each push.
 - A held candidate whose size is known isn't looked at again until its last byte has come. A sentence's size isn't known until its `*`, so its text is read afresh as more of it arrives.
+- A grouper holds at most one more fix than its spread, whatever comes.
 - Sorting always ends and never allocates. It can only panic if a count overflows, and no count is ever above the number of bytes pushed.
 
 ### Where the proofs stop
-- The claims about `push` and `flush` are proved for the callbacks in this package, and not for yours. What a callback does isn't counted as work.
+- The claims about `push`, `add` and `flush` are proved for the callbacks in this package, and not for yours. What a callback does isn't counted as work.
 - They take std's word for its CRC-32C. "Intact" means that a frame passes its check, as heavy damage will about once in four billion times.
 - They count the CRCs that go through src/checksum.stet. package.stet keeps the rest of the library from calling `crc.crc32c`, but not from working out a CRC some other way.
-- The rules for restarts, for what waits and for what's late are stated a second time for the claims, so they show that the code keeps them, and not that they're good rules.
+- The rules for restarts, for when a fix goes, for what waits and for what's late or dropped are stated a second time for the claims, so they show that the code keeps them, and not that they're good rules.
 
 ### Checked as it runs
 `stet add` reports two calls of `panic`, and no unproved guards.
@@ -127,8 +146,9 @@ These are nanoseconds a byte on one Xeon core, over 150 MB, which is about a day
 
 ## What's only tested
 - The time per byte, since the proofs count looks and CRCs, and not searching or copying. test/hostile_streams.stet fails if any of the benchmark's streams costs more per byte than ten CRCs of 1 KB. The dearest costs about one.
-- That a `Sorter` reports each fix at the right place among the messages. It's compared with a plain model, on ticks that repeat, straggle, run ahead, wrap and start over.
-- That a stream whose ticks never go back gives each fix every part of its tick that came in time, and the table of orders above. The proofs cover the rules that those follow from.
+- That a `Sorter` reports each fix at the right place among the messages. It's compared with a plain model, on ticks that repeat, straggle, run ahead, wrap and start over, at spreads of 0, 2 and 20.
+- The table of orders above, and what the two counts show when a spread is too small. The proofs cover the rules that those follow from.
+- That the spreads are just those from 0 to 20.
 - That a flipped bit in a frame makes it a false start, and that a frame which lost its end isn't completed by the next one. Those are tried on samples. About one cut in four billion is completed, as in the example under Limits.
 - The exact count of false starts, the reason that `encode` gives for a refusal, and a fix's `east_cm()` and `north_cm()`.
 - The built program as a whole, on a day of simulated tours.

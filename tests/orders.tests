@@ -124,6 +124,8 @@ test "the orders in README.md give the fixes that it says" {
   expect outcome("P9 C10 S9 P10") == ("P9 C10 [9] S9 P10 flush [10 C:1]", 1, 0)
   expect outcome("C10 P9 P10") == ("C10 P9 P10 [9] flush [10]", 0, 1)
   expect outcome("P9 C10 C11 P10") == ("P9 C10 [9] C11 P10 flush [10]", 0, 2)
+  expect outcome("C11 P10 C12 P11") == ("C11 P10 C12 [10] P11 flush [11]", 0, 2)
+  expect outcome("C11 P10 C12 P11", spread: 1) == ("C11 P10 C12 [10] P11 flush [11 C:1]", 0, 0)
 }
 
 test "every late message is counted, however many there are" {
