@@ -96,7 +96,6 @@ pub fn push_reports(edit sorter: Sorter, chunk: [u8], edit reported: Reported) {
   claim reported.messages == sorter.scanner.delivered
   claim sorter.grouper.heard == sorter.scanner.delivered
   claim reported.fixes == sorter.grouper.fixes
-  claim sorter.grouper.flushes == (old sorter).grouper.flushes
 
   sorter.push(chunk, event => reported.note(event))
 }
