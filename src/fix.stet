@@ -7,7 +7,8 @@ pub data Quality { satellites: u8, accuracy_cm: u16 }
 
 // All that the receiver said about one tick.
 pub data Fix {
-  // How many times the receiver's ticks had started over. Within a run, they only rise.
+  // How many times the ticks had started afresh, at a restart or a reset. Within a run, they only
+  // rise.
   run: Int,
   tick: Tick,
   measured: Position,

@@ -48,7 +48,8 @@ pub type Grouper {
   claim @newest.agrees_with(timeline_of(@heard))
   claim @late_streak.agrees_with(timeline_of(@heard))
 
-// The latest tick that a position has begun, which is none until one has come.
+// The latest tick that a position has begun. At the start and after a reset it's none, and the run
+// is the one that the next position will begin.
 type Newest { run: Int = 0, tick: Tick? = none }
 
 type StreakLength = Int where 0 <= it < late_positions_for_restart
@@ -85,6 +86,13 @@ pub fn Grouper.flush(edit self, report: fn(Fix)) {
 
   @release_all()
   for ready in @queue.released() { report(ready) }
+}
+
+// Reports every fix that's held, drops the parts that are waiting, and starts afresh. The next
+// position begins a new run, whatever its tick. The counts carry on.
+pub fn Grouper.reset(edit self, report: fn(Fix)) {
+  @flush(report)
+  @start_afresh()
 }
 
 // Gives a message its place, and releases the fixes that are then due. It takes no callback, so its
@@ -151,6 +159,14 @@ fn Grouper.release_all(edit self) {
   @queue.release(@queue.all().size)
   @fixes = proof_only(@fixes + @queue.released())
   @flushes = proof_only(@flushes + [@heard])
+}
+
+fn Grouper.start_afresh(edit self) {
+  @dropped_parts = plus(@dropped_parts, @offsets.size + @qualities.size)
+  @offsets.clear()
+  @qualities.clear()
+  if @newest.tick is not none { @newest = Newest { run: plus(@newest.run, 1) } }
+  @late_streak = LateStreak {}
 }
 
 // Whether the oldest held fix goes, after a message with this tick.

@@ -1,7 +1,7 @@
 import random
 import ./message { Position }
 import ./plain_grouper
-import ./samples { correction, erratic_inputs, position, sentence }
+import ./samples { correction, erratic_inputs, erratic_stints, position, sentence }
 
 // Returns the fixes that are reported for a message, or for a flush if it's none.
 fn Grouper.given(edit self, input: Message?) -> List<Fix> {
@@ -16,6 +16,12 @@ fn Grouper.given(edit self, input: Message?) -> List<Fix> {
 }
 
 fn Grouper.flushed(edit self) -> List<Fix> { @given(none) }
+
+fn Grouper.given_a_reset(edit self) -> List<Fix> {
+  var fixes = List<Fix>()
+  @reset(fix => fixes.push(fix))
+  fixes
+}
 
 fn fixes_of(messages: [Message]) -> List<Fix> {
   var grouper = Grouper.new()
@@ -143,6 +149,32 @@ test "it agrees with the plain grouper, whatever ticks do and whenever it's flus
   inputs = erratic_inputs(edit rng, spread)
   ready = inputs.map(input => grouper.given(input))
   expect plain_grouper.group(inputs, spread) == plain_grouper.Grouping {
+    ready,
+    late_messages: grouper.late_messages,
+    dropped_parts: grouper.dropped_parts,
+  }
+}
+
+test "a reset reports the held fixes, drops the waiting parts and begins a run" {
+  var grouper = Grouper.new(2)
+  for message in [position(5), position(6), correction(7, [])] { _ = grouper.given(message) }
+  expect ticks_of(grouper.given_a_reset()) == [5, 6] and grouper.dropped_parts == 1
+
+  tick: Tick = each(0, 6, 7)
+  _ = grouper.given(position(tick))
+  expect grouper.flushed().map(fix => (fix.run, fix.tick, fix.east_cm())) == [(1, tick, 1000)]
+}
+
+test "it agrees with the plain grouper, whenever it's reset" (seed: u64) {
+  spread: Spread = each(0, 1, 2, 5, 20)
+  var rng = random.new(seed), grouper = Grouper.new(spread), ready = List<List<Fix>>()
+  stints = erratic_stints(edit rng, spread)
+  for stint in stints {
+    for input in stint { ready.push(grouper.given(input)) }
+    ready.push(grouper.given_a_reset())
+  }
+
+  expect plain_grouper.group_with_resets(stints, spread) == plain_grouper.Grouping {
     ready,
     late_messages: grouper.late_messages,
     dropped_parts: grouper.dropped_parts,

@@ -10,8 +10,30 @@ pub data Grouping { ready: List<List<Fix>>, late_messages: Int, dropped_parts: I
 // The position at `start` begins this tick, which is the newest until the next stretch starts.
 data Stretch { run: Int, tick: Tick, start: Size }
 
+// Each stint is the inputs up to a reset. `ready` has an item for each reset too.
+pub fn group_with_resets(stints: [List<Message?>], spread: Int) -> Grouping {
+  var all = Grouping { ready: [], late_messages: 0, dropped_parts: 0 }, first_run = 0
+  for stint in stints {
+    (alone, still_waiting) = group_and_count_waiting(stint + [none], spread)
+    for fixes in alone.ready {
+      all.ready.push(fixes.map(fix => Fix { ..fix, run: first_run + fix.run }))
+    }
+
+    all.late_messages += alone.late_messages
+    all.dropped_parts += alone.dropped_parts + still_waiting
+    if stretches_in(stint).last() is some(last) { first_run += last.run + 1 }
+  }
+
+  all
+}
+
 // A none stands for a flush.
 pub fn group(inputs: [Message?], spread: Int) -> Grouping {
+  group_and_count_waiting(inputs, spread).0
+}
+
+// Also returns how many parts are left waiting.
+fn group_and_count_waiting(inputs: [Message?], spread: Int) -> (Grouping, Int) {
   var ready = List<List<Fix>>.filled(inputs.size, []), not_late = 0, earlier_fix_went_at = 0
   stretches = stretches_in(inputs)
   var waiting = List<Message>(), dropped_parts = 0
@@ -53,7 +75,8 @@ pub fn group(inputs: [Message?], spread: Int) -> Grouping {
   }
 
   dropped_parts += make_wait(early, spread, edit waiting)
-  Grouping { ready, late_messages: parts_among(inputs).size - not_late - early.size, dropped_parts }
+  late_messages = parts_among(inputs).size - not_late - early.size
+  (Grouping { ready, late_messages, dropped_parts }, waiting.size)
 }
 
 // It only looks at the positions.

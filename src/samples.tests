@@ -47,3 +47,16 @@ pub fn erratic_inputs(edit rng: random.Rng, spread: Spread = 0) -> List<Message?
 
   inputs
 }
+
+// An erratic receiver's inputs, cut into the stints between resets. Many are empty or have no
+// position, and the ticks on the two sides of a reset are often the same or close.
+pub fn erratic_stints(edit rng: random.Rng, spread: Spread) -> List<List<Message?>> {
+  var stints: List<List<Message?>> = [[]]
+  reset_rate = [0.02, 0.3][rng.below(2)]
+  for input in erratic_inputs(edit rng, spread) {
+    while rng.chance(reset_rate) { stints.push([]) }
+    stints[stints.size - 1].push(input)
+  }
+
+  stints
+}

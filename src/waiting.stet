@@ -21,6 +21,8 @@ pub fn Waiting.new(unused: T) -> Waiting<T> {
 
 pub fn Waiting.all(self) -> [Early<T>] { @slots[..@size] }
 
+pub fn Waiting.clear(edit self) { @size = 0 }
+
 // Of two parts with the same tick, the first stays. Returns whether this one replaced another.
 pub fn Waiting.hold(edit self, tick: Tick, part: T, spread: Spread) -> Bool {
   claim rules.finds_a_place((old self).all(), Early { tick, part }, spread, @all())
