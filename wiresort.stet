@@ -75,6 +75,14 @@ pub fn Sorter.flush(edit self, report: fn(Event)) {
   @grouper.flush(ready => report(:fix(ready)))
 }
 
+// Starts afresh, for when the receiver has been power-cycled or swapped. Call it between the old
+// receiver's last byte and the new one's first. It reports all that a flush would, and drops the
+// parts that are waiting. The next position begins a new run, and the counts carry on.
+pub fn Sorter.reset(edit self, report: fn(Event)) {
+  @scanner.flush(found => report_with_fixes(found, edit @grouper, report))
+  @grouper.reset(ready => report(:fix(ready)))
+}
+
 fn report_with_fixes(found: Message, edit groups: Grouper, report: fn(Event)) {
   claim groups.heard == old groups.heard + [found]
 

@@ -1,6 +1,6 @@
 import random
 import ./src/plain_grouper
-import ./src/samples { correction, erratic_inputs, position, sentence }
+import ./src/samples { correction, erratic_inputs, erratic_stints, position, sentence }
 
 fn label(event: Event) -> Text {
   match event {
@@ -29,6 +29,36 @@ test "a flush groups the messages that it frees, and then closes the last tick" 
   expect sorter.counts()
     == Counts { messages: 4, message_bytes: 76, noise_bytes: 40, false_starts: 1 }
   expect sorter.held_bytes() == 0 and sorter.late_messages() == 1
+}
+
+test "a reset groups the messages that a cut frame was hiding, before it starts afresh" {
+  var sorter = Sorter.new(), events = List<Text>()
+  cut_off = encode(correction(1, "x".repeat(500)))
+  hidden = [encode(correction(1, [])), encode(position(2)), encode(correction(3, []))].join([])
+  sorter.push(concat([encode(position(1)), cut_off[..40], hidden]), _ => {})
+
+  sorter.reset(event => events.push(label(event)))
+  expect events == ["message 1", "message 2", "fix 1 at 970", "message 3", "fix 2 at 1000"]
+  expect sorter.held_bytes() == 0 and sorter.dropped_parts() == 1
+  expect sorter.counts()
+    == Counts { messages: 4, message_bytes: 72, noise_bytes: 40, false_starts: 1 }
+
+  events.clear()
+  sorter.push(encode(position(3)), event => events.push(label(event)))
+  sorter.flush(event => events.push(label(event)))
+  expect events == ["message 3", "fix 3 at 1000"]
+}
+
+test "no frame is completed across a reset, wherever that cuts it" {
+  sent = encode(each(position(1), sentence(1, "SAT,9,120"), correction(1, "x".repeat(1008))))
+  for cut in 1..sent.size {
+    var sorter = Sorter.new(), events = List<Text>()
+    sorter.push(sent[..cut], event => events.push(label(event)))
+    sorter.reset(event => events.push(label(event)))
+    sorter.push(sent[cut..], event => events.push(label(event)))
+    sorter.flush(event => events.push(label(event)))
+    expect events.is_empty() and sorter.counts().noise_bytes == sent.size
+  }
 }
 
 // Puts a message on the wire, but sometimes cuts it short. Returns whether it's intact.
@@ -110,4 +140,55 @@ test "each fix follows the message or flush that it's due at, whatever ticks do"
 
   expect events == expected and sorter.late_messages() == plain.late_messages
   expect sorter.dropped_parts() == plain.dropped_parts
+}
+
+fn Sorter.all_counts(self) -> List<Int> {
+  Counts { messages, message_bytes, noise_bytes, false_starts } = @counts()
+  [messages, message_bytes, noise_bytes, false_starts, @late_messages(), @dropped_parts()]
+}
+
+// Pushes a chunk, or flushes if it's none, and returns what's reported.
+fn Sorter.given(edit self, chunk: [u8]?) -> List<Kept> {
+  var events = List<Kept>()
+  if chunk is some(bytes) {
+    @push(bytes, event => events.push(kept(event)))
+  } else {
+    @flush(event => events.push(kept(event)))
+  }
+
+  events
+}
+
+test "a reset reports what a flush would, and then a sorter acts as a new one" (seed: u64) {
+  spread: Spread = each(0, 2, 20)
+  var rng = random.new(seed), sorter = Sorter.new(spread), wire = List<u8>(), next_run = 0
+  for stint in erratic_stints(edit rng, spread) {
+    (first_run, earlier_counts) = (next_run, sorter.all_counts())
+    var fresh = Sorter.new(spread)
+    for at, input in stint + [none] {
+      // A chunk can end inside a frame, whose rest then comes after the flush or the reset.
+      if input is some(outgoing) { _ = send(outgoing, edit wire, edit rng) }
+      rest = wire.split_off(max(0, wire.size - rng.below(30)))
+      chunk = replace(edit wire, rest)
+      var expected = fresh.given(chunk), events = sorter.given(chunk)
+      if input is none { expected.append(fresh.given(none)) }
+      if at == stint.size {
+        sorter.reset(event => events.push(kept(event)))
+      } else {
+        if input is none { events.append(sorter.given(none)) }
+        for index, count in sorter.all_counts() {
+          expect count == earlier_counts[index] + fresh.all_counts()[index]
+        }
+      }
+
+      for edit event in expected {
+        if edit event is :fix(ready) {
+          ready.run += first_run
+          next_run = ready.run + 1
+        }
+      }
+
+      expect events == expected and sorter.held_bytes() == fresh.held_bytes()
+    }
+  }
 }

@@ -9,7 +9,7 @@ fn message_for(word: Str) -> Message {
   size = i16(number(cm else "1"))
   offset = Offset { east_cm: size, north_cm: size }
   body: Body = match word[0] {
-    'P' => :position(Position { east_cm: 100, north_cm: 200, speed_cm_per_s: 0 })
+    'P' => :position(Position { east_cm: 100, north_cm: 200, speed_cm_per_s: 800 })
     'C' => :correction(Correction { offset, station_data: [] })
     'S' => :sentence("SAT,9,120")
     else => panic("{word} isn't a message")
@@ -37,7 +37,7 @@ fn note(event: Event, word: Str, edit log: List<Text>) {
 }
 
 // Sends the words' messages and then flushes. Returns the words with each fix in its place among
-// them, how many messages were late, and how many parts were dropped.
+// them, how many messages were late, and how many parts were dropped. R is a reset.
 fn outcome(script: Str, spread: Spread? = none) -> (Text, Int, Int) {
   var sorter = if spread is some(given) { Sorter.new(given) } else { Sorter.new() }
   var grouper = if spread is some(given) { Grouper.new(given) } else { Grouper.new() }
@@ -48,6 +48,10 @@ fn outcome(script: Str, spread: Spread? = none) -> (Text, Int, Int) {
       sorted.push(word)
       sorter.flush(event => note(event, word, edit sorted))
       grouper.flush(fix => grouped.push(label(fix)))
+    } else if word == "R" {
+      sorted.push(word)
+      sorter.reset(event => note(event, word, edit sorted))
+      grouper.reset(fix => grouped.push(label(fix)))
     } else {
       sorter.push(wiresort.encode(message_for(word)), event => note(event, word, edit sorted))
       grouper.add(message_for(word), fix => grouped.push(label(fix)))
@@ -246,4 +250,82 @@ test "every one of 5,000 fixes is corrected, if the spread covers the correction
 test "corrections that run too far ahead can make sentences late, and not be dropped themselves" {
   expect outcome("P10 C13 S10 P11 C14 S11 P12 S12 P13", spread: 2)
     == ("P10 C13 [10] S10 P11 C14 [11] S11 P12 S12 P13 flush [12 S] [13 C:1]", 2, 0)
+}
+
+test "a reset saves the fixes that a restart would cost" {
+  expect outcome("P500 C500 S500 R P1 C1 S1 P2 C2 S2")
+    == (
+      "P500 C500 S500 [500 C:1 S] R P1 C1 S1 [1 C:1 S in run 1] P2 C2 S2 [2 C:1 S in run 1] flush",
+      0,
+      0,
+    )
+  expect outcome("P500 C500 S500 P1 C1 S1 P2 C2 S2")
+    == ("P500 C500 S500 [500 C:1 S] P1 C1 S1 P2 C2 S2 flush", 6, 0)
+}
+
+test "a reset begins a run, even if the next tick is the same or higher" {
+  (log, late, dropped) = outcome("P10 C10:3 S10 R P10 C10 S10 R P900 C900 S900")
+  expect log
+    == "P10 C10:3 S10 [10 C:3 S] R P10 C10 S10 [10 C:1 S in run 1] "
+      + "R P900 C900 S900 [900 C:1 S in run 2] flush"
+  expect late == 0 and dropped == 0
+}
+
+test "a reset drops the waiting parts, and counts them" {
+  expect outcome("P10 C10 S10 C11:3 S12 R P11 C11 S11", spread: 2)
+    == ("P10 C10 S10 [10 C:1 S] C11:3 S12 R P11 C11 S11 [11 C:1 S in run 1] flush", 0, 2)
+
+  parts = List.filled_by(21, tick => "C{tick} S{tick}").join(" ")
+  expect outcome("{parts} R R P0", spread: 20) == ("{parts} R R P0 flush [0]", 0, 42)
+}
+
+test "after a reset, parts wait for the first position, with the same spread" {
+  expect outcome("P500 C500 S500 R C1 S1 C2 P1 P2", spread: 1)
+    == (
+      "P500 C500 S500 [500 C:1 S] R C1 S1 C2 P1 [1 C:1 S in run 1] P2 flush [2 C:1 in run 1]",
+      0,
+      0,
+    )
+}
+
+test "a reset that follows no position uses up no run" {
+  expect outcome("R P5 C5 S5 R C9 R P3 C3 S3")
+    == ("R P5 C5 S5 [5 C:1 S] R C9 R P3 C3 S3 [3 C:1 S in run 1] flush", 0, 1)
+}
+
+test "a reset breaks a row of late positions, and a later restart is still found" {
+  (log, late, dropped) = outcome("P500 C500 S500 P1 P2 R P400 C400 S400 P3 P4 P5")
+  expect log
+    == "P500 C500 S500 [500 C:1 S] P1 P2 R P400 C400 S400 [400 C:1 S in run 1] "
+      + "P3 P4 P5 flush [5 in run 2]"
+  expect late == 4 and dropped == 0
+}
+
+test "a message that a reset cuts in two is noise" {
+  (words, cut) = ("P10 C10 S10".words().list(), wiresort.encode(message_for("P11")))
+  var sorter = Sorter.new(), log = List<Text>()
+  for word in words {
+    sorter.push(wiresort.encode(message_for(word)), event => note(event, word, edit log))
+  }
+
+  sorter.push(cut[..10], event => note(event, "P11", edit log))
+  sorter.reset(event => note(event, "P11", edit log))
+  sorter.push(cut[10..], event => note(event, "P11", edit log))
+  sorter.push(wiresort.encode(message_for("P1")), event => note(event, "P1", edit log))
+  log.push("flush")
+  sorter.flush(event => note(event, "P1", edit log))
+  expect log.join(" ") == "P10 C10 S10 [10 C:1 S] P1 flush [1 in run 1]"
+  expect sorter.counts().messages == 4 and sorter.counts().noise_bytes == 20
+  expect sorter.late_messages() == 0 and sorter.dropped_parts() == 0
+}
+
+test "a reset reports the held fixes, so that no later part can join them" {
+  expect outcome("P10 P11 P12 R P9 P10 C10", spread: 3)
+    == ("P10 P11 P12 R [10] [11] [12] P9 P10 C10 flush [9 in run 1] [10 C:1 in run 1]", 0, 0)
+}
+
+test "a reset that comes before the old receiver's last position, or too late, still costs fixes" {
+  expect outcome("P500 R P501 P1 P2 P3")
+    == ("P500 R [500] P501 P1 P2 P3 [501 in run 1] flush [3 in run 2]", 2, 0)
+  expect outcome("P500 P1 R P2") == ("P500 P1 R [500] P2 flush [2 in run 1]", 1, 0)
 }
