@@ -45,6 +45,14 @@ pub fn grouper_flush_calls_back(edit grouper: Grouper) -> ProofOnly<List<Fix>> {
   given
 }
 
+pub fn reset_calls_back(edit grouper: Grouper) -> ProofOnly<List<Fix>> {
+  claim result == grouper.fixes
+
+  var given = grouper.fixes
+  grouper.reset(fix => note(edit given, fix))
+  given
+}
+
 // Scans a stream that's cut into chunks in any way, with a scanner that's new or has been flushed.
 pub fn scan_all(edit scanner: Scanner, chunks: [[u8]]) {
   require scanner.held_bytes == 0
@@ -89,8 +97,8 @@ spec fn Reported.is_all_of(self, sorter: Sorter) -> Bool {
     and @fixes == sorter.grouper.fixes
 }
 
-// A sorter keeps that true at every push and flush. It's spelled out, so that the prover sees what
-// the scanner's loop has to keep equal.
+// A sorter keeps that true at every push, flush and reset. It's spelled out, so that the prover
+// sees what the scanner's loop has to keep equal.
 pub fn push_reports(edit sorter: Sorter, chunk: [u8], edit reported: Reported) {
   proved require reported.is_all_of(sorter)
   claim reported.messages == sorter.scanner.delivered
@@ -105,40 +113,71 @@ pub fn flush_reports(edit sorter: Sorter, edit reported: Reported) {
   claim reported.messages == sorter.scanner.delivered
   claim sorter.grouper.heard == sorter.scanner.delivered
   claim reported.fixes == sorter.grouper.fixes
-  claim sorter.grouper.flushes == (old sorter).grouper.flushes + [reported.messages]
+  claim sorter.grouper.flushes == (old sorter).grouper.flushes + [sorter.grouper.recent_heard()]
 
   sorter.flush(event => reported.note(event))
 }
 
-// Sorts a stream that's cut into chunks in any way, with a sorter that's new or has been flushed.
-pub fn sort_next(edit sorter: Sorter, chunks: [[u8]], edit reported: Reported) {
+pub fn reset_reports(edit sorter: Sorter, edit reported: Reported) {
+  proved require reported.is_all_of(sorter)
+  claim reported.messages == sorter.scanner.delivered
+  claim sorter.grouper.heard == sorter.scanner.delivered
+  claim reported.fixes == sorter.grouper.fixes
+  claim reported.keeps_promises((old sorter).grouper)
+
+  sorter.reset(event => reported.note(event))
+}
+
+// Whether the fixes since `was` was made or reset are right for the messages since then, with no
+// others to draw on. Since `was` itself, there has been just one flush or reset, at the end.
+spec fn Reported.keeps_promises(self, was: Grouper) -> Bool {
+  messages = @messages[min(was.earlier_heard.size, @messages.size)..]
+  fixes = @fixes[min(was.earlier_fixes.size, @fixes.size)..]
+
+  promises.no_fix_mixes_ticks(messages, fixes)
+    and promises.no_tick_lacks_a_fix(messages, was.first_run(), fixes)
+    and promises.only_positions_decide(messages, was.first_run(), fixes)
+    and promises.no_part_is_missed(messages, was.flushes + [messages], was.spread, fixes)
+}
+
+pub type Ending = flush | reset
+
+// Sorts a stream that's cut into chunks in any way, with a sorter that's new or has been flushed or
+// reset.
+pub fn sort_next(edit sorter: Sorter, chunks: [[u8]], ending: Ending, edit reported: Reported) {
   spec earlier = (old reported).messages
   spec earlier_bytes = (old sorter).counts().total_bytes()
-  spec spread = (old sorter).grouper.spread
-  spec flushes = (old sorter).grouper.flushes
+  spec was = (old sorter).grouper
 
-  // It leaves the sorter ready for another stream, so these laws hold after any number of flushes.
+  // It leaves the sorter ready for another stream, so these laws hold after any number of flushes
+  // and resets.
   proved require reported.is_all_of(sorter) and sorter.held_bytes() == 0
   claim reported.is_all_of(sorter) and sorter.held_bytes() == 0
 
   claim reported.messages == earlier + messages_in(joined(chunks), :has_ended)
   claim sorter.counts().total_bytes() == earlier_bytes + chunks.sum(chunk => chunk.size)
   claim sorter.counts().describes(reported.messages)
-  claim promises.no_fix_mixes_ticks(reported.messages, reported.fixes)
   claim promises.fixes_rise(reported.fixes)
-  claim promises.no_tick_lacks_a_fix(reported.messages, reported.fixes)
-  claim promises.only_positions_decide(reported.messages, reported.fixes)
+  claim reported.keeps_promises(was)
 
   // The only flush that can cost a fix a part is the one at the end of each stream.
-  claim sorter.grouper.spread == spread and sorter.grouper.flushes == flushes + [reported.messages]
-  claim promises.no_part_is_missed(
-    reported.messages, sorter.grouper.flushes, spread, reported.fixes,
-  )
+  claim if ending is :flush {
+    sorter.grouper.carries_on_from(was)
+      and sorter.grouper.flushes == was.flushes + [sorter.grouper.recent_heard()]
+  }
+
+  // No later fix can draw on a message that was reported up to a reset.
+  claim if ending is :reset {
+    sorter.grouper.earlier_heard == reported.messages
+      and sorter.grouper.earlier_fixes == reported.fixes
+      and sorter.grouper.spread == was.spread
+      and sorter.grouper.flushes == []
+  }
 
   for done, chunk in chunks {
     // This makes the claims of the scanner and the grouper true of what the callback was given.
     invariant reported.is_all_of(sorter)
-    invariant sorter.grouper.spread == spread and sorter.grouper.flushes == flushes
+    invariant sorter.grouper.carries_on_from(was) and sorter.grouper.flushes == was.flushes
     invariant sorter.scanner.delivered
       == earlier + messages_in(joined(chunks[..done]), :may_continue)
     invariant sorter.scanner.held() == undecided_end(joined(chunks[..done]))
@@ -149,7 +188,16 @@ pub fn sort_next(edit sorter: Sorter, chunks: [[u8]], edit reported: Reported) {
     proof reading.reading_resumes(joined(chunks[..done]), chunk, :may_continue)
   }
 
-  flush_reports(edit sorter, edit reported)
+  match ending {
+    :flush => flush_reports(edit sorter, edit reported)
+    :reset => reset_reports(edit sorter, edit reported)
+  }
+
+  // Without this, the proof needs the longer search.
+  proof promises.fixes_rise_across_a_reset(
+    sorter.grouper.earlier_fixes,
+    sorter.grouper.recent_fixes(),
+  )
   proof reading.reading_resumes(joined(chunks), [], :has_ended)
 }
 
@@ -169,7 +217,7 @@ pub fn sort_all(spread: Spread, chunks: [[u8]]) -> (Sorter, Reported) {
   claim promises.no_fix_mixes_ticks(messages, fixes) and promises.fixes_rise(fixes)
 
   // Each position that came in time has a fix for its tick.
-  claim promises.no_tick_lacks_a_fix(messages, fixes)
+  claim promises.no_tick_lacks_a_fix(messages, 0, fixes)
 
   // So has any whose tick is no lower than an earlier position's, whatever the rule for restarts
   // is, and whatever else is on the wire.
@@ -181,7 +229,7 @@ pub fn sort_all(spread: Spread, chunks: [[u8]]) -> (Sorter, Reported) {
   }
 
   // No correction or sentence changes which positions get a fix, or in which run.
-  claim promises.only_positions_decide(messages, fixes)
+  claim promises.only_positions_decide(messages, 0, fixes)
 
   // While the messages stay within the spread, each fix has the first parts sent for its tick.
   claim if promises.stays_within(messages, spread) {
@@ -192,8 +240,8 @@ pub fn sort_all(spread: Spread, chunks: [[u8]]) -> (Sorter, Reported) {
   claim terminates
 
   var sorter = Sorter.new(spread), reported = Reported {}
-  sort_next(edit sorter, chunks, edit reported)
-  proof promises.positions_that_never_went_back_are_in_time(reported.messages)
+  sort_next(edit sorter, chunks, :flush, edit reported)
+  proof promises.positions_that_never_went_back_are_in_time(reported.messages, 0)
   (sorter, reported)
 }
 
@@ -210,6 +258,14 @@ pub fn push_and_flush_are_safe(edit sorter: Sorter, chunk: [u8]) {
 
   sorter.push(chunk, _ => {})
   sorter.flush(_ => {})
+}
+
+pub fn a_reset_is_safe(edit sorter: Sorter) {
+  claim never panics except [count.plus]
+  claim never allocates
+  claim terminates
+
+  sorter.reset(_ => {})
 }
 
 // That exception lets off every panic in `plus`, so this says that it has no other.
@@ -229,7 +285,8 @@ pub proof fn counts_are_bounded(sorter: Sorter, reported: Reported) {
   claim max(counts.message_bytes, counts.noise_bytes) <= counts.total_bytes()
   claim max(counts.messages, counts.false_starts) <= counts.total_bytes()
   claim max(sorter.late_messages(), sorter.dropped_parts()) <= counts.total_bytes()
-  claim timeline_of(reported.messages).run <= counts.total_bytes()
+  claim timeline_of(sorter.grouper.recent_heard(), sorter.grouper.first_run()).run
+    <= counts.total_bytes()
 }
 
 // A candidate is decided by its first 1,024 bytes at the latest, and no later byte changes a

@@ -62,8 +62,16 @@ pub fn Sorter.push(edit self, chunk: [u8], report: fn(Event)) {
 // Reports all that's being held back. Call it when the stream ends or the wire falls quiet, and not
 // after every read, since a message that has only partly arrived becomes noise.
 pub fn Sorter.flush(edit self, report: fn(Event)) {
-  claim promises.no_tick_lacks_a_fix(@grouper.heard, @grouper.fixes)
-  claim promises.only_positions_decide(@grouper.heard, @grouper.fixes)
+  claim promises.no_tick_lacks_a_fix(
+    @grouper.recent_heard(),
+    @grouper.first_run(),
+    @grouper.recent_fixes(),
+  )
+  claim promises.only_positions_decide(
+    @grouper.recent_heard(),
+    @grouper.first_run(),
+    @grouper.recent_fixes(),
+  )
   claim frame.examine.calls.size <= old @scanner.held_bytes except [report]
   claim checksum.of.calls.size <= old @scanner.held_bytes except [report]
   claim before checksum.of(data) { data.size < 1024 } except [report]
@@ -79,6 +87,13 @@ pub fn Sorter.flush(edit self, report: fn(Event)) {
 // receiver's last byte and the new one's first. It reports all that a flush would, and drops the
 // parts that are waiting. The next position begins a new run, and the counts carry on.
 pub fn Sorter.reset(edit self, report: fn(Event)) {
+  claim frame.examine.calls.size <= old @scanner.held_bytes except [report]
+  claim checksum.of.calls.size <= old @scanner.held_bytes except [report]
+  claim before checksum.of(data) { data.size < 1024 } except [report]
+
+  // The messages that a false start was holding up belong before the reset.
+  claim before Grouper.add(_, _, _) { Grouper.reset never called } except [report]
+
   @scanner.flush(found => report_with_fixes(found, edit @grouper, report))
   @grouper.reset(ready => report(:fix(ready)))
 }

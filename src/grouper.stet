@@ -24,29 +24,43 @@ pub type Grouper {
   pub readonly late_messages: Int = 0,
   // The corrections and SAT sentences that waited for a position, and were dropped or replaced.
   pub readonly dropped_parts: Int = 0,
-  // All the messages that it has been given, the fixes that it has released, and the messages that
-  // it had been given at each flush. They're only for claims.
+  // All the messages that it has been given, and the fixes that it has released. They and the next
+  // three are only for claims.
   pub readonly heard: ProofOnly<List<Message>> = proof_only([]),
   pub readonly fixes: ProofOnly<List<Fix>> = proof_only([]),
+  // What those were at the latest reset. The rest of each are the *recent* ones.
+  pub readonly earlier_heard: ProofOnly<List<Message>> = proof_only([]),
+  pub readonly earlier_fixes: ProofOnly<List<Fix>> = proof_only([]),
+  // The recent messages, at each flush since that reset.
   pub readonly flushes: ProofOnly<List<List<Message>>> = proof_only([]),
 }
-  claim promises.no_fix_mixes_ticks(@heard, @fixes + @held())
-  claim promises.fixes_rise(@fixes + @held())
-  claim promises.no_tick_lacks_a_fix(@heard, @fixes + @held())
-  claim promises.only_positions_decide(@heard, @fixes + @held())
-  claim promises.no_part_is_missed(@heard, @flushes, @spread, @fixes)
+  claim @heard == @earlier_heard + @recent_heard() and @fixes == @earlier_fixes + @recent_fixes()
+  claim promises.no_fix_mixes_ticks(@recent_heard(), @recent_fixes() + @held())
+  claim promises.fixes_rise(@recent_fixes() + @held())
+  claim promises.no_tick_lacks_a_fix(@recent_heard(), @first_run(), @recent_fixes() + @held())
+  claim promises.only_positions_decide(@recent_heard(), @first_run(), @recent_fixes() + @held())
+  claim promises.no_part_is_missed(@recent_heard(), @flushes, @spread, @recent_fixes())
+  // No run goes on past a reset, and no run's number is used again.
+  claim promises.fixes_rise(@earlier_fixes)
+  claim every fix in @recent_fixes() + @held() { fix.run >= @first_run() }
   // A fix is only held while it's within the spread of the newest tick.
-  claim every fix in @held() { timeline_of(@heard).is_just_after(fix, @spread) }
+  claim every fix in @held() { @timeline().is_just_after(fix, @spread) }
   claim @held().size <= @spread + 1
   // No count can overflow before the count of messages would.
-  claim @late_messages <= @heard.size and @newest.run <= @heard.size
+  claim @late_messages <= @heard.size and @newest.run + Int(@newest.tick is not none) <= @heard.size
   claim @dropped_parts + @offsets.size + @qualities.size <= @heard.size
   // The others tie its state to that history.
-  claim promises.none_is_ahead(@heard, @fixes + @held())
-  claim promises.waiting_parts_were_sent(@heard, @pending())
-  claim promises.first_parts_are_safe(@heard, @flushes, @spread, @fixes, @pending())
-  claim @newest.agrees_with(timeline_of(@heard))
-  claim @late_streak.agrees_with(timeline_of(@heard))
+  claim promises.none_is_ahead(@recent_heard(), @first_run(), @recent_fixes() + @held())
+  claim promises.waiting_parts_were_sent(@recent_heard(), @pending())
+  claim promises.first_parts_are_safe(
+    @recent_heard(),
+    @first_run(),
+    @flushes,
+    @spread,
+    @recent_fixes(),
+    @pending(),
+  )
+  claim @newest.agrees_with(@timeline()) and @late_streak.agrees_with(@timeline())
 
 // The latest tick that a position has begun. At the start and after a reset it's none, and the run
 // is the one that the next position will begin.
@@ -81,8 +95,8 @@ pub fn Grouper.add(edit self, message: Message, report: fn(Fix)) {
 // waiting for a position go on waiting.
 pub fn Grouper.flush(edit self, report: fn(Fix)) {
   claim @has_released_all(old self)
-  claim promises.no_tick_lacks_a_fix(@heard, @fixes)
-  claim promises.only_positions_decide(@heard, @fixes)
+  claim promises.no_tick_lacks_a_fix(@recent_heard(), @first_run(), @recent_fixes())
+  claim promises.only_positions_decide(@recent_heard(), @first_run(), @recent_fixes())
 
   @release_all()
   for ready in @queue.released() { report(ready) }
@@ -91,6 +105,8 @@ pub fn Grouper.flush(edit self, report: fn(Fix)) {
 // Reports every fix that's held, drops the parts that are waiting, and starts afresh. The next
 // position begins a new run, whatever its tick. The counts carry on.
 pub fn Grouper.reset(edit self, report: fn(Fix)) {
+  claim @has_started_afresh(old self)
+
   @flush(report)
   @start_afresh()
 }
@@ -98,13 +114,16 @@ pub fn Grouper.reset(edit self, report: fn(Fix)) {
 // Gives a message its place, and releases the fixes that are then due. It takes no callback, so its
 // proof holds whatever a caller passes to `add`. Ordinary streams are faster with it inline.
 inline fn Grouper.take_in(edit self, message: Message) {
-  spec was = timeline_of(old @heard)
+  spec was = (old self).timeline()
   spec now = was.followed_by(message)
 
   claim @has_taken_in(old self, message)
 
+  spec heard = @recent_heard()
+  spec fixes = @recent_fixes()
+  spec first_run = @first_run()
   spec before = @pending()
-  proof promises.held_ticks_rise(@fixes, before.fixes, was.run)
+  proof promises.held_ticks_rise(fixes, before.fixes, was.run)
   tick = message.tick
   begins_a_tick =
     message.body is :position(_) and follow_tick(edit @newest, edit @late_streak, tick)
@@ -130,18 +149,21 @@ inline fn Grouper.take_in(edit self, message: Message) {
 
   spec after = @pending()
   prove rules.takes_in(was, before, message, @spread, after)
-  proof promises.fixes_stay_unmixed(@heard, @fixes, before, message, @spread, after)
-  proof promises.fixes_stay_in_place(@heard, @fixes, before, message, after.fixes)
-  proof promises.held_fixes_stay_in_order(@heard, @fixes, before, message, @spread, after.fixes)
+  proof promises.fixes_stay_unmixed(heard, first_run, fixes, before, message, @spread, after)
+  proof promises.fixes_stay_in_place(heard, first_run, fixes, before, message, after.fixes)
+  proof promises.held_fixes_stay_in_order(
+    heard, first_run, fixes, before, message, @spread, after.fixes,
+  )
   held = @queue.all()
   @queue.release(held.find_where(fix => not is_due(fix, @newest.run, tick, @spread)) else held.size)
-  prove @fixes + @queue.released() + @held() == @fixes + after.fixes
-  proof promises.few_fixes_are_held(@fixes + @queue.released(), @held(), now, @spread)
+  prove fixes + @queue.released() + @held() == fixes + after.fixes
+  proof promises.few_fixes_are_held(fixes + @queue.released(), @held(), now, @spread)
   proof promises.a_message_keeps_parts_safe(
-    @heard,
+    heard,
+    first_run,
     @flushes,
     @spread,
-    @fixes,
+    fixes,
     before,
     message,
     @queue.released(),
@@ -149,24 +171,43 @@ inline fn Grouper.take_in(edit self, message: Message) {
   )
   @heard = proof_only(@heard + [message])
   @fixes = proof_only(@fixes + @queue.released())
-  proof promises.safe_parts_are_not_missed(@heard, @flushes, @spread, @fixes, @pending())
+  prove @recent_heard() == heard + [message] and @recent_fixes() == fixes + @queue.released()
+  proof promises.safe_parts_are_not_missed(
+    @recent_heard(),
+    first_run,
+    @flushes,
+    @spread,
+    @recent_fixes(),
+    @pending(),
+  )
 }
 
 fn Grouper.release_all(edit self) {
   claim @has_released_all(old self)
 
-  proof promises.a_flush_keeps_parts_safe(@heard, @flushes, @spread, @fixes, @pending())
+  spec heard = @recent_heard()
+  spec fixes = @recent_fixes()
+  spec before = @pending()
+  proof promises.a_flush_keeps_parts_safe(heard, @first_run(), @flushes, @spread, fixes, before)
   @queue.release(@queue.all().size)
   @fixes = proof_only(@fixes + @queue.released())
-  @flushes = proof_only(@flushes + [@heard])
+  @flushes = proof_only(@flushes + [heard])
+  prove @recent_fixes() == fixes + before.fixes and @pending() == Pending { ..before, fixes: [] }
 }
 
 fn Grouper.start_afresh(edit self) {
+  proved require @held().size == 0
+  claim @has_started_afresh(old self)
+
+  proof promises.the_last_fix_is_in_the_newest_run(@recent_heard(), @first_run(), @recent_fixes())
   @dropped_parts = plus(@dropped_parts, @offsets.size + @qualities.size)
   @offsets.clear()
   @qualities.clear()
   if @newest.tick is not none { @newest = Newest { run: plus(@newest.run, 1) } }
   @late_streak = LateStreak {}
+  @earlier_heard = @heard
+  @earlier_fixes = @fixes
+  @flushes = proof_only([])
 }
 
 // Whether the oldest held fix goes, after a message with this tick.
@@ -215,13 +256,33 @@ fn Newest.is_before(self, tick: Tick) -> Bool {
 // The fixes that haven't been reported yet, oldest first.
 pub spec fn Grouper.held(self) -> [Fix] { @queue.all() }
 
+pub spec fn Grouper.recent_heard(self) -> [Message] {
+  @heard[min(@earlier_heard.size, @heard.size)..]
+}
+
+pub spec fn Grouper.recent_fixes(self) -> [Fix] { @fixes[min(@earlier_fixes.size, @fixes.size)..] }
+
+spec fn Grouper.timeline(self) -> Timeline { timeline_of(@recent_heard(), @first_run()) }
+
+// The run that the first position since the start or the latest reset begins.
+pub spec fn Grouper.first_run(self) -> Int {
+  if @earlier_fixes.last() is some(last) { last.run + 1 } else { 0 }
+}
+
+// Whether it has the spread that `before` had, and hasn't been reset since.
+pub spec fn Grouper.carries_on_from(self, before: Grouper) -> Bool {
+  @spread == before.spread
+    and @earlier_heard == before.earlier_heard
+    and @earlier_fixes == before.earlier_fixes
+}
+
 spec fn Grouper.pending(self) -> Pending {
   Pending { fixes: @held(), offsets: @offsets.all(), qualities: @qualities.all() }
 }
 
 // Whether it's what the rules make of `before` and a message.
 spec fn Grouper.has_taken_in(self, before: Grouper, message: Message) -> Bool {
-  was = timeline_of(before.heard)
+  was = before.timeline()
   released = @queue.released()
   taken_in = Pending { ..@pending(), fixes: released + @held() }
   dropped_parts = rules.lost(before.offsets.all(), message.tick, @offsets.all())
@@ -230,7 +291,7 @@ spec fn Grouper.has_taken_in(self, before: Grouper, message: Message) -> Bool {
   // A new run only begins where the positions' ticks go back.
   goes_back = message.body is :position(_) and message.tick < was.tick
 
-  @spread == before.spread
+  @carries_on_from(before)
     and @heard == before.heard + [message]
     and @fixes == before.fixes + released
     and @flushes == before.flushes
@@ -243,14 +304,28 @@ spec fn Grouper.has_taken_in(self, before: Grouper, message: Message) -> Bool {
 
 // Whether it has released all that `before` held, and changed nothing else.
 spec fn Grouper.has_released_all(self, before: Grouper) -> Bool {
-  @spread == before.spread
+  @carries_on_from(before)
     and @heard == before.heard
     and @queue.released() == before.held()
     and @fixes == before.fixes + before.held()
-    and @flushes == before.flushes + [@heard]
+    and @flushes == before.flushes + [@recent_heard()]
     and @pending() == Pending { ..before.pending(), fixes: [] }
     and @late_messages == before.late_messages
     and @dropped_parts == before.dropped_parts
+}
+
+// Whether it has released all that `before` held, dropped and counted all that was waiting, and has
+// only the spread, the counts and the run numbers left to tell it from a new one.
+spec fn Grouper.has_started_afresh(self, before: Grouper) -> Bool {
+  @spread == before.spread
+    and @heard == before.heard
+    and @fixes == before.fixes + before.held()
+    and @earlier_heard == @heard
+    and @earlier_fixes == @fixes
+    and @flushes == []
+    and @pending() == Pending { fixes: [], offsets: [], qualities: [] }
+    and @late_messages == before.late_messages
+    and @dropped_parts == before.dropped_parts + before.offsets.size + before.qualities.size
 }
 
 spec fn Newest.agrees_with(self, told: Timeline) -> Bool {

@@ -1,6 +1,7 @@
 // What must always be true of the fixes that have come of some messages. Grouper claims them of
 // those that it has released or holds, and sort_all in proved.stet claims them of what a Sorter
-// reports.
+// reports. They apply afresh from each reset, so `heard` and `fixes` are those since the latest,
+// and `first_run` is the run that the first position after it begins.
 
 part proofs/first_parts, proofs/promises
 
@@ -25,10 +26,10 @@ pub spec fn fixes_rise(fixes: [Fix]) -> Bool {
 }
 
 // Whether this message is a position, and is for the newest tick or begins a newer one or a run.
-pub spec fn is_position_in_time(heard: [Message], at: Int) -> Bool {
+pub spec fn is_position_in_time(heard: [Message], first_run: Int, at: Int) -> Bool {
   require 0 <= at < heard.size
 
-  heard[at].body is :position(_) and heard[at].tick == timeline_of(heard[..at + 1]).tick
+  heard[at].body is :position(_) and heard[at].tick == timeline_of(heard[..at + 1], first_run).tick
 }
 
 pub spec fn is_unmixed(heard: [Message], fix: Fix) -> Bool {
@@ -42,10 +43,10 @@ spec fn was_sent(heard: [Message], tick: Tick, part: Part) -> Bool {
 }
 
 // Each position that came in time has had a fix for its tick.
-pub spec fn no_tick_lacks_a_fix(heard: [Message], fixes: [Fix]) -> Bool {
+pub spec fn no_tick_lacks_a_fix(heard: [Message], first_run: Int, fixes: [Fix]) -> Bool {
   every at in 0..heard.size {
-    if is_position_in_time(heard, at) {
-      any fix in fixes { timeline_of(heard[..at + 1]).is_stamped_on(fix) }
+    if is_position_in_time(heard, first_run, at) {
+      any fix in fixes { timeline_of(heard[..at + 1], first_run).is_stamped_on(fix) }
     }
   }
 }
@@ -57,8 +58,8 @@ pub spec fn no_position_is_after(heard: [Message], tick: Tick) -> Bool {
 }
 
 // Which positions have had a fix, and in which run, is just what the positions alone call for.
-pub spec fn only_positions_decide(heard: [Message], fixes: [Fix]) -> Bool {
-  placings_of(fixes) == placings_due(positions_in(heard))
+pub spec fn only_positions_decide(heard: [Message], first_run: Int, fixes: [Fix]) -> Bool {
+  placings_of(fixes) == placings_due(positions_in(heard), first_run)
 }
 
 // A fix without its correction and its SAT sentence.
@@ -73,13 +74,13 @@ pub spec fn positions_in(heard: [Message]) -> [Message] {
 }
 
 // There's one for each position that begins a tick.
-pub spec fn placings_due(positions: [Message]) -> [Placing] {
+pub spec fn placings_due(positions: [Message], first_run: Int) -> [Placing] {
   last = positions.last() else return []
   earlier = positions[..positions.size - 1]
-  was = timeline_of(earlier)
+  was = timeline_of(earlier, first_run)
   now = was.followed_by(last)
-  if was.measured is not none and now.tick == was.tick { return placings_due(earlier) }
-  placings_due(earlier) + [placing_of(now)]
+  if was.measured is not none and now.tick == was.tick { return placings_due(earlier, first_run) }
+  placings_due(earlier, first_run) + [placing_of(now)]
 }
 
 pub spec fn placing_of(now: Timeline) -> Placing {

@@ -5,7 +5,7 @@ import ./fix { Fix }
 import ./message { Message, Position, Tick }
 
 pub spec data Timeline {
-  run: Int = 0,
+  run: Int,
   // The newest tick, once a position has come.
   tick: Tick = 0,
   // The position that began that tick.
@@ -14,9 +14,13 @@ pub spec data Timeline {
   late_ticks: List<Tick> = [],
 }
 
-pub spec fn timeline_of(heard: [Message]) -> Timeline {
-  last = heard.last() else return Timeline {}
-  timeline_of(heard[..heard.size - 1]).followed_by(last)
+// The messages are those since the start or a reset, and their first position begins `first_run`.
+pub spec fn timeline_of(heard: [Message], first_run: Int) -> Timeline {
+  claim result.run >= first_run
+  claim if result.measured is none { result == Timeline { run: first_run } }
+
+  last = heard.last() else return Timeline { run: first_run }
+  timeline_of(heard[..heard.size - 1], first_run).followed_by(last)
 }
 
 pub spec fn Timeline.followed_by(self, message: Message) -> Timeline {

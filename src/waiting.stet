@@ -21,7 +21,11 @@ pub fn Waiting.new(unused: T) -> Waiting<T> {
 
 pub fn Waiting.all(self) -> [Early<T>] { @slots[..@size] }
 
-pub fn Waiting.clear(edit self) { @size = 0 }
+pub fn Waiting.clear(edit self) {
+  claim @size == 0
+
+  @size = 0
+}
 
 // Of two parts with the same tick, the first stays. Returns whether this one replaced another.
 pub fn Waiting.hold(edit self, tick: Tick, part: T, spread: Spread) -> Bool {

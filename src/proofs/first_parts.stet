@@ -24,9 +24,9 @@ spec fn is_final(heard: [Message], flushes: [List<Message>], spread: Int, fix: F
 }
 
 // Each tick that a position could still begin has its first parts waiting.
-spec fn first_parts_wait(heard: [Message], spread: Int, pending: Pending) -> Bool {
+spec fn first_parts_wait(heard: [Message], first_run: Int, spread: Int, pending: Pending) -> Bool {
   every tick: Tick {
-    if timeline_of(heard).is_before(tick) and can_come(heard, tick, spread) {
+    if timeline_of(heard, first_run).is_before(tick) and can_come(heard, tick, spread) {
       rules.part_for(pending.offsets, tick) == first_offset(heard, tick)
         and rules.part_for(pending.qualities, tick) == first_quality(heard, tick)
     }
@@ -35,6 +35,7 @@ spec fn first_parts_wait(heard: [Message], spread: Int, pending: Pending) -> Boo
 
 pub spec fn first_parts_are_safe(
   heard: [Message],
+  first_run: Int,
   flushes: [List<Message>],
   spread: Int,
   fixes: [Fix],
@@ -45,39 +46,46 @@ pub spec fn first_parts_are_safe(
   not stays_within(heard, spread)
     or ((every fix in fixes { is_final(heard, flushes, spread, fix) })
       and (every fix in pending.fixes { has_first_parts(heard, fix) })
-      and first_parts_wait(heard, spread, pending))
+      and first_parts_wait(heard, first_run, spread, pending))
 }
 
 pub proof fn safe_parts_are_not_missed(
   heard: [Message],
+  first_run: Int,
   flushes: [List<Message>],
   spread: Int,
   fixes: [Fix],
   pending: Pending,
 ) {
-  require first_parts_are_safe(heard, flushes, spread, fixes, pending)
+  require first_parts_are_safe(heard, first_run, flushes, spread, fixes, pending)
 
   claim no_part_is_missed(heard, flushes, spread, fixes)
 }
 
 pub proof fn a_flush_keeps_parts_safe(
   heard: [Message],
+  first_run: Int,
   flushes: [List<Message>],
   spread: Int,
   fixes: [Fix],
   pending: Pending,
 ) {
-  require first_parts_are_safe(heard, flushes, spread, fixes, pending)
+  require first_parts_are_safe(heard, first_run, flushes, spread, fixes, pending)
   require no_fix_mixes_ticks(heard, fixes + pending.fixes)
 
-  claim first_parts_are_safe(heard, flushes + [heard], spread, fixes + pending.fixes, Pending {
-    ..pending,
-    fixes: [],
-  })
+  claim first_parts_are_safe(
+    heard,
+    first_run,
+    flushes + [heard],
+    spread,
+    fixes + pending.fixes,
+    Pending { ..pending, fixes: [] },
+  )
 }
 
 pub proof fn a_message_keeps_parts_safe(
   heard: [Message],
+  first_run: Int,
   flushes: [List<Message>],
   spread: Int,
   fixes: [Fix],
@@ -86,21 +94,21 @@ pub proof fn a_message_keeps_parts_safe(
   released: [Fix],
   after: Pending,
 ) {
-  spec was = timeline_of(heard)
+  spec was = timeline_of(heard, first_run)
   spec all = heard + [message]
   spec taken_in = Pending { ..after, fixes: released + after.fixes }
 
-  require first_parts_are_safe(heard, flushes, spread, fixes, before), spread >= 0
+  require first_parts_are_safe(heard, first_run, flushes, spread, fixes, before), spread >= 0
   require waiting_parts_were_sent(heard, before)
   require rules.has_no_repeats(before.offsets), rules.has_no_repeats(before.qualities)
   require every fix in before.fixes { fix.run == was.run }
   require rules.takes_in(was, before, message, spread, taken_in)
   require rules.releases(was.followed_by(message).run, message.tick, spread, released, after.fixes)
 
-  claim first_parts_are_safe(all, flushes, spread, fixes + released, after)
+  claim first_parts_are_safe(all, first_run, flushes, spread, fixes + released, after)
 
   if not stays_within(all, spread) { return }
-  one_more_stays_within(heard, message, spread)
+  one_more_stays_within(heard, first_run, message, spread)
   prove every tick: Tick {
     first_offset(all, tick)
         == (first_offset(heard, tick)
@@ -110,7 +118,7 @@ pub proof fn a_message_keeps_parts_safe(
           else if message.tick == tick { rules.quality_in(message) } else { none })
   }
 
-  prove first_parts_wait(heard, spread, before)
+  prove first_parts_wait(heard, first_run, spread, before)
   prove every fix in taken_in.fixes { has_first_parts(all, fix) and fix.run == was.run }
 
   needed_parts_stay(
@@ -133,8 +141,8 @@ pub proof fn a_message_keeps_parts_safe(
   )
 }
 
-proof fn one_more_stays_within(heard: [Message], message: Message, spread: Int) {
-  spec was = timeline_of(heard)
+proof fn one_more_stays_within(heard: [Message], first_run: Int, message: Message, spread: Int) {
+  spec was = timeline_of(heard, first_run)
 
   require stays_within(heard + [message], spread), spread >= 0
 
