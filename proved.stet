@@ -5,6 +5,7 @@
 import ./src/count
 import ./src/format
 import ./src/frame { encode, examine }
+import ./src/grouper as grouping
 import ./src/message { Message }
 import ./src/promises
 import ./src/reading { messages_in, undecided_end }
@@ -250,6 +251,43 @@ pub proof fn the_spread_places_no_fix(one: Spread, another: Spread, chunks: [[u8
   claim if sort_all(one, chunks) returns first and sort_all(another, chunks) returns second {
     promises.placings_of(first.1.fixes) == promises.placings_of(second.1.fixes)
   }
+}
+
+// Resets a grouper, and gives the same inputs to it and to a new one, which it returns. A none is a
+// flush. The inputs can stop anywhere, so the two also give each fix at the same time.
+pub fn reset_and_compare(edit grouper: Grouper, inputs: [Message?]) -> Grouper {
+  claim promises.are_renumbered(grouper.recent_fixes(), result.fixes, grouper.first_run())
+  claim grouper.earlier_fixes == (old grouper).fixes + (old grouper).held()
+  claim grouper.late_messages == (old grouper).late_messages + result.late_messages
+  claim grouper.dropped_parts
+    == (old grouper).dropped_parts + (old grouper).parts_waiting() + result.dropped_parts
+
+  var fresh = Grouper.new(grouper.spread)
+  grouper.reset(_ => {})
+  spec at_reset = grouper
+  spec runs = grouper.first_run()
+  for input in inputs {
+    invariant grouper.carries_on_from(at_reset) and grouper.is_in_step_with(fresh, runs)
+    invariant promises.are_renumbered(grouper.recent_fixes(), fresh.fixes, runs)
+    invariant grouper.late_messages == at_reset.late_messages + fresh.late_messages
+    invariant grouper.dropped_parts == at_reset.dropped_parts + fresh.dropped_parts
+
+    spec was = grouper
+    spec fresh_was = fresh
+    if input is some(message) {
+      grouper.add(message, _ => {})
+      fresh.add(message, _ => {})
+      proof grouping.a_message_keeps_them_in_step(was, grouper, fresh_was, fresh, runs, message)
+    } else {
+      grouper.flush(_ => {})
+      fresh.flush(_ => {})
+    }
+
+    prove grouper.recent_fixes() == was.recent_fixes() + grouper.fixes[was.fixes.size..]
+    prove fresh.fixes == fresh_was.fixes + fresh.fixes[fresh_was.fixes.size..]
+  }
+
+  fresh
 }
 
 // No chunk can crash a sorter in any state, short of overflowing a count.

@@ -1,5 +1,7 @@
 // Groups messages into one fix per tick.
 
+part proofs/afresh
+
 import ./count { plus }
 import ./fix { Fix, Quality, part_in }
 import ./held { HeldFixes }
@@ -256,6 +258,8 @@ fn Newest.is_before(self, tick: Tick) -> Bool {
 // The fixes that haven't been reported yet, oldest first.
 pub spec fn Grouper.held(self) -> [Fix] { @queue.all() }
 
+pub spec fn Grouper.parts_waiting(self) -> Int { @offsets.size + @qualities.size }
+
 pub spec fn Grouper.recent_heard(self) -> [Message] {
   @heard[min(@earlier_heard.size, @heard.size)..]
 }
@@ -325,7 +329,7 @@ spec fn Grouper.has_started_afresh(self, before: Grouper) -> Bool {
     and @flushes == []
     and @pending() == Pending { fixes: [], offsets: [], qualities: [] }
     and @late_messages == before.late_messages
-    and @dropped_parts == before.dropped_parts + before.offsets.size + before.qualities.size
+    and @dropped_parts == before.dropped_parts + before.parts_waiting()
 }
 
 spec fn Newest.agrees_with(self, told: Timeline) -> Bool {

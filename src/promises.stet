@@ -62,6 +62,13 @@ pub spec fn only_positions_decide(heard: [Message], first_run: Int, fixes: [Fix]
   placings_of(fixes) == placings_due(positions_in(heard), first_run)
 }
 
+// Whether they're the fresh fixes, in the same order, with this much added to each one's run.
+pub spec fn are_renumbered(fixes: [Fix], fresh: [Fix], runs: Int) -> Bool {
+  fixes.size == fresh.size and every at, fix in fixes {
+    fix.run == fresh[at].run + runs and Fix { ..fix, run: fresh[at].run } == fresh[at]
+  }
+}
+
 // A fix without its correction and its SAT sentence.
 pub spec data Placing { run: Int, tick: Tick, measured: Position? }
 
