@@ -269,8 +269,10 @@ pub fn reset_and_compare(edit grouper: Grouper, inputs: [Message?]) -> Grouper {
   for input in inputs {
     invariant grouper.carries_on_from(at_reset) and grouper.is_in_step_with(fresh, runs)
     invariant promises.are_renumbered(grouper.recent_fixes(), fresh.fixes, runs)
+
+    // Since the reset, its counts have risen just as the new one's have.
     invariant grouper.late_messages == at_reset.late_messages + fresh.late_messages
-    invariant grouper.dropped_parts == at_reset.dropped_parts + fresh.dropped_parts
+      and grouper.dropped_parts == at_reset.dropped_parts + fresh.dropped_parts
 
     spec was = grouper
     spec fresh_was = fresh
@@ -284,7 +286,6 @@ pub fn reset_and_compare(edit grouper: Grouper, inputs: [Message?]) -> Grouper {
     }
 
     prove grouper.recent_fixes() == was.recent_fixes() + grouper.fixes[was.fixes.size..]
-    prove fresh.fixes == fresh_was.fixes + fresh.fixes[fresh_was.fixes.size..]
   }
 
   fresh

@@ -194,7 +194,6 @@ fn Grouper.release_all(edit self) {
   @queue.release(@queue.all().size)
   @fixes = proof_only(@fixes + @queue.released())
   @flushes = proof_only(@flushes + [heard])
-  prove @recent_fixes() == fixes + before.fixes and @pending() == Pending { ..before, fixes: [] }
 }
 
 fn Grouper.start_afresh(edit self) {

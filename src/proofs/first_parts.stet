@@ -109,16 +109,7 @@ pub proof fn a_message_keeps_parts_safe(
 
   if not stays_within(all, spread) { return }
   one_more_stays_within(heard, first_run, message, spread)
-  prove every tick: Tick {
-    first_offset(all, tick)
-        == (first_offset(heard, tick)
-          else if message.tick == tick { rules.offset_in(message) } else { none })
-      and first_quality(all, tick)
-        == (first_quality(heard, tick)
-          else if message.tick == tick { rules.quality_in(message) } else { none })
-  }
 
-  prove first_parts_wait(heard, first_run, spread, before)
   prove every fix in taken_in.fixes { has_first_parts(all, fix) and fix.run == was.run }
 
   needed_parts_stay(

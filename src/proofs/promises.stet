@@ -22,8 +22,6 @@ pub proof fn the_last_fix_is_in_the_newest_run(heard: [Message], first_run: Int,
   } else {
     fixes.size > 0 and fixes[fixes.size - 1].run == now.run
   }
-
-  newest_tick_was_in_time(heard, first_run)
 }
 
 pub spec fn waiting_parts_were_sent(heard: [Message], pending: Pending) -> Bool {
