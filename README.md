@@ -35,14 +35,23 @@ tick 7 is at 1200, -300
 | `Sorter.new(spread)` | Makes a sorter whose fixes wait for parts that are up to `spread` ticks out of step. That's from 0 to 20, and 0 if you leave it out. |
 | `push(chunk, report)` | Takes any number of bytes, and reports each message and fix that's ready. `report` can't fail, and has to copy any text or station data that it keeps. |
 | `flush(report)` | Reports all that's held back. A false start can hold up messages for as long as 1,024 bytes take, so call this when the wire falls quiet or ends. Don't call it after every read, since half a message becomes noise. |
+| `reset(report)` | Reports all that a flush would, drops the parts that are waiting, and starts afresh with the same spread. Call it when you power-cycle or swap the receiver. |
 | `counts()` | The messages, message bytes, noise bytes and false starts so far. |
 | `held_bytes()` | The bytes that aren't counted yet, which are under 1,024. |
 | `late_messages()` | The messages that came too late for their tick's fix. |
-| `dropped_parts()` | The parts that came early and waited for a position, but were dropped or replaced. |
+| `dropped_parts()` | The parts that came early and waited for a position, but were dropped or replaced, or were still waiting at a reset. |
 
-A fix has its tick's position, and the same tick's *parts*, its correction and `SAT` sentence, if they arrived in time. It's held until it has both and no earlier fix is held, or any message arrives whose tick is more than the spread above its own, or the ticks restart, or you flush. A tick with no position has no fix. The sorter's halves, `Scanner` and `Grouper`, can also be used alone. A `Grouper` takes a spread too, and its `add` and `flush` report fixes to a callback.
+A fix has its tick's position, and the same tick's *parts*, its correction and `SAT` sentence, if they arrived in time. It's held until it has both and no earlier fix is held, or any message arrives whose tick is more than the spread above its own, or the ticks restart, or you flush or reset. A tick with no position has no fix. The sorter's halves, `Scanner` and `Grouper`, can also be used alone. A `Grouper` takes a spread too, and its `add`, `flush` and `reset` report fixes to a callback. A `Scanner` needs no reset, since its flush leaves nothing behind.
 
 Only positions decide which tick is the newest, so no correction, sentence or spread can cost a position its fix. A position that comes after one with a later tick is late, even within the spread, and gets no fix unless it shows a restart (see Limits). So if fixes stop coming, look at `late_messages()`.
+
+## When to reset
+Call `reset` whenever you know that the receiver has started again, as when you power-cycle it or switch to a spare. Push the old receiver's last bytes first, or throw them away, and reset before you push any of the new one's. If an old position is pushed after the reset, it begins the new run, and the new receiver's ticks can look late again. When the wire has only fallen quiet, flush instead.
+
+- **What came before is finished, as by a flush.** The held fixes are reported in their old run, with the intact messages that a false start was holding up. A message that had only partly arrived is noise, apart from any whole frame inside it. The parts that were waiting are dropped, and counted by `dropped_parts()`.
+- **What comes after is treated as by a new sorter,** except that the counts and run numbers carry on. All that this page says about positions, parts and spreads applies afresh. Parts wait for the first position, which gets its fix and begins a new run, whatever its tick. That run's number is one more than the last, or 0 if no position has ever come, so a second reset before that position uses up no number.
+
+A reset avoids the second and third of the Limits below, for the restart that it announces. No fix is lost, the new run can't go unseen, and no fix or message has things from both sides of it. It doesn't help with a restart that you don't know of, a stray position from the far future, a replay, or a false start that passes its check between two resets.
 
 ## Choosing a spread
 Suppose that positions never go back, and no message's tick is more than the spread below any earlier message's. Then each fix has the first correction and `SAT` sentence sent for its tick, unless you flush between its position and that part. So corrections that run up to three ticks behind, or ahead, need `Sorter.new(spread: 3)`. If they run two behind while sentences run two ahead, that takes 4.
@@ -88,8 +97,8 @@ demo/ is a sightseeing bus's commentary box, with a simulated receiver that dama
 
 ## Limits
 - **A false start that passes its check is a message,** and what's inside it is its data, since nothing on the wire tells it from a real one. Noise manages that about once in four billion well-formed false starts, and someone who forges a check can do it at will. For example, a sentence that's cut off after `$000620F9,SAT,5,909` swallows any short sentence that comes next.
-- **Restarts aren't announced.** Three late positions in a row, with rising ticks, begin a new run, which a fix's `run` counts. The first two get no fix, and one stray position from the far future costs the same two. A restart goes unseen if the ticks reach the old one before three positions have come, and then a fix can join messages with the same tick from both sides of it.
-- **After a restart that goes back only a few ticks, a part can join a held fix with its tick from before the restart.** With a spread of 3, `P10 P11 P12 P9 P10 C10 P11` gives the new `C10` to the old fix for tick 10. In the same way, a part that was waiting before the restart can join a fix of the new run, if it's within the spread of the position that begins that run.
+- **Without a reset, a restart has to be guessed from the ticks.** Three late positions in a row, with rising ticks, begin a new run, which a fix's `run` counts. The first two get no fix, and one stray position from the far future costs the same two. A restart goes unseen if the ticks reach the old one before three positions have come, and then a fix can join messages with the same tick from both sides of it.
+- **If a restart goes back only a few ticks, and you don't reset, a part can join a held fix with its tick from before the restart.** With a spread of 3, `P10 P11 P12 P9 P10 C10 P11` gives the new `C10` to the old fix for tick 10. In the same way, a part that was waiting before the restart can join a fix of the new run, if it's within the spread of the position that begins that run.
 - **A replay of three old positions counts as a restart,** even from inside a damaged correction. Old positions then come as fixes of a new run.
 - **Only the three formats above are read,** and anything else is noise. A sentence holds at most 100 characters, and a correction 1,008 bytes of station data, so no frame is over 1,024 bytes.
 
@@ -111,24 +120,30 @@ Those have a spread of 0. With a spread of 20, the streams that keep the most fi
 - The reader accepts every such frame, whatever follows it, and finds the same message. It accepts nothing else.
 - A candidate is decided within 1,024 bytes, and no later byte changes the verdict.
 
-**Messages** (src/reading.stet, and `sort_all` and `sort_next` in proved.stet). A stream here is all that's pushed up to a flush, from the start or from the flush before.
+**Messages** (src/reading.stet, and `sort_all` and `sort_next` in proved.stet). A stream here is all that's pushed up to a flush or a reset, from the start or from the one before.
 - The same messages are reported, however the stream is cut into chunks.
 - A false start never costs an intact message. Every intact frame in the stream is reported, unless it begins inside another intact frame. A false start that passes its check counts as one of those (see Limits).
 - Each message that's reported has its own intact frame in the stream, and they come in that order.
 - Every byte is counted once. Message bytes are the sizes of the reported frames, and noise bytes are all the rest.
 
-**Fixes** (src/promises.stet, src/timeline.stet and src/rules.stet), at every spread
+**Fixes** (src/promises.stet, src/timeline.stet and src/rules.stet), at every spread. These are about the messages since the start or the latest reset, and a reset counts as their last flush.
 - Each part of a fix comes from a reported message with that fix's tick.
-- Fixes have rising ticks within a run, so no tick gets two. A run begins at the third rising late position in a row (NOTES.md), and at no other time.
+- Fixes have rising ticks within a run, so no tick gets two. After the first position, a run begins at the third rising late position in a row (NOTES.md), and at no other time.
 - Which positions get a fix, in which run and in what order, depends only on the positions, and not on the spread. By the next flush, the fixes are those that the positions alone would give, apart from their corrections and `SAT` sentences.
 - By then, there's a fix for the tick of every position that came in time. That includes every position whose tick is no lower than any earlier position's.
 - If positions have never gone back, and no message's tick has been more than the spread below an earlier one's, each fix has the first correction and the first `SAT` sentence sent for its tick. If a flush came after its position, it may only have those that came before the flush.
 - A `Grouper` gives each fix as soon as it has both parts and no earlier fix is held, or a message more than the spread later arrives, or a run begins, or it's flushed, and no sooner. The fix has the first part of each kind that waited for its position or came while it was held, by the rules in NOTES.md.
-- A message that's late by those rules adds one to the late count, and no other does. Parts wait, and are dropped or replaced, by those rules, and each that is adds one to the dropped count. Nothing else does.
-- A `Sorter` gives its grouper the spread and every message, reports every fix, and returns those counts from `late_messages()` and `dropped_parts()`. It only flushes its grouper when you flush, after the messages that were held up.
+- A message that's late by those rules adds one to the late count, and no other does. Parts wait, and are dropped or replaced, by those rules, and each that is adds one to the dropped count. Nothing else does, apart from a reset.
+- A `Sorter` gives its grouper the spread and every message, reports every fix, and returns those counts from `late_messages()` and `dropped_parts()`. It only flushes or resets its grouper when you flush or reset, after the messages that were held up.
+
+**Resets** (`sort_next` and `reset_and_compare` in proved.stet)
+- No message has bytes from both sides of a reset, and no fix has messages from both.
+- A grouper's reset gives every held fix, adds the waiting parts to the dropped count, and leaves the late count as it was. A sorter's byte and message counts carry on.
+- The first position after a reset gets a fix, whatever its tick. Its run is one more than the last fix's, or 0 if there has been none.
+- After a reset, a sorter finds the messages that a new one would. Whatever messages and flushes follow, a grouper gives the same fixes as a new one with its spread, at the same times, apart from their run numbers, which are all higher by the same amount. Its late and dropped counts rise by just as much as the new one's.
 
 **Work and crashes**
-- A push or a flush works out at most one CRC, of under 1 KB, for each byte that it counts. It looks at no more than one candidate for each of those bytes, plus two for each push.
+- A push, a flush or a reset works out at most one CRC, of under 1 KB, for each byte that it counts. It looks at no more than one candidate for each of those bytes, plus two for each push.
 - A held candidate whose size is known isn't looked at again until its last byte has come. A sentence's size isn't known until its `*`, so its text is read afresh as more of it arrives.
 - A grouper holds at most one more fix than its spread, whatever comes.
 - Sorting always ends and never allocates. It can only panic if a count overflows, and no count is ever above the number of bytes pushed.
@@ -147,8 +162,9 @@ Those have a spread of 0. With a spread of 20, the streams that keep the most fi
 ## What's only tested
 - The time per byte, since the proofs count looks and CRCs, and not searching or copying. test/hostile_streams.stet fails if any of the benchmark's streams costs more per byte than ten CRCs of 1 KB. The dearest costs about one.
 - That a `Sorter` reports each fix at the right place among the messages. It's compared with a plain model, on ticks that repeat, straggle, run ahead, wrap and start over, at spreads of 0, 2 and 20.
+- That a whole `Sorter` acts as a new one after a reset, with the same events from each call and the same rise in every count. The proofs cover each half. It's compared with a new sorter on erratic streams that resets cut at any byte.
 - The table of orders above, and what the two counts show when a spread is too small. The proofs cover the rules that those follow from.
 - That the spreads are just those from 0 to 20.
 - That a flipped bit in a frame makes it a false start, and that a frame which lost its end isn't completed by the next one. Those are tried on samples. About one cut in four billion is completed, as in the example under Limits.
 - The exact count of false starts, the reason that `encode` gives for a refusal, and a fix's `east_cm()` and `north_cm()`.
-- The built program as a whole, on a day of simulated tours.
+- The built program as a whole, on a day of simulated tours, with and without a reset after each.
