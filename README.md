@@ -115,44 +115,46 @@ These are nanoseconds a byte on one Xeon core, over 150 MB, which is about a day
 Those have a spread of 0. With a spread of 20, the streams that keep the most fixes held or parts waiting cost less than the nested false sentences do.
 
 ## What's proved
-**Frames** (src/format.stet has the formats, as the claims state them)
+**Frames** (src/format.stet). A *frame* is one message's bytes, and it's *intact* if it's whole and passes its check.
 - `encode` writes the formats above, and refuses just the messages that are outside their limits.
-- The reader accepts every such frame, whatever follows it, and finds the same message. It accepts nothing else.
-- A candidate is decided within 1,024 bytes, and no later byte changes the verdict.
+- An intact frame is read back as the message that was written, whatever follows it. Nothing else is read as a message.
+- It takes at most 1,024 bytes to tell a frame from a false start, and no later byte changes the answer.
 
-**Messages** (src/reading.stet, and `sort_all` and `sort_next` in proved.stet). A stream here is all that's pushed up to a flush or a reset, from the start or from the one before.
+**Messages** (src/reading.stet, and `sort_all` and `sort_next` in proved.stet). Each flush or reset ends one *stream* of bytes and begins the next. These hold for every stream.
 - The same messages are reported, however the stream is cut into chunks.
-- A false start never costs an intact message. Every intact frame in the stream is reported, unless it begins inside another intact frame. A false start that passes its check counts as one of those (see Limits).
+- A false start never costs an intact message, unless the false start passes its check (see Limits). Every intact frame is reported, except one that begins inside another intact frame.
 - Each message that's reported has its own intact frame in the stream, and they come in that order.
 - Every byte is counted once. Message bytes are the sizes of the reported frames, and noise bytes are all the rest.
 
-**Fixes** (src/promises.stet, src/timeline.stet and src/rules.stet), at every spread. These are about the messages since the start or the latest reset, and a reset counts as their last flush.
-- Each part of a fix comes from a reported message with that fix's tick.
-- Fixes have rising ticks within a run, so no tick gets two. After the first position, a run begins at the third rising late position in a row (NOTES.md), and at no other time.
-- Which positions get a fix, in which run and in what order, depends only on the positions, and not on the spread. By the next flush, the fixes are those that the positions alone would give, apart from their corrections and `SAT` sentences.
-- By then, there's a fix for the tick of every position that came in time. That includes every position whose tick is no lower than any earlier position's.
-- If positions have never gone back, and no message's tick has been more than the spread below an earlier one's, each fix has the first correction and the first `SAT` sentence sent for its tick. If a flush came after its position, it may only have those that came before the flush.
-- A `Grouper` gives each fix as soon as it has both parts and no earlier fix is held, or a message more than the spread later arrives, or a run begins, or it's flushed, and no sooner. The fix has the first part of each kind that waited for its position or came while it was held, by the rules in NOTES.md.
-- A message that's late by those rules adds one to the late count, and no other does. Parts wait, and are dropped or replaced, by those rules, and each that is adds one to the dropped count. Nothing else does, apart from a reset.
-- A `Sorter` gives its grouper the spread and every message, reports every fix, and returns those counts from `late_messages()` and `dropped_parts()`. It only flushes or resets its grouper when you flush or reset, after the messages that were held up.
+**Fixes** (src/promises.stet, src/timeline.stet and src/rules.stet). These hold at every spread, and afresh from each reset.
+- A fix's position and parts all come from reported messages with that fix's tick. If the receiver restarts and you don't reset, they can be from both sides of the restart (see Limits).
+- Within a run, the fixes' ticks rise, so no tick gets two fixes in one run. Without a reset, a new run begins at the third late position in a row with rising ticks, and at no other time.
+- The positions alone decide which of them get a fix, in which run and in what order. No correction, sentence or spread changes that.
+- If a position's tick is the highest so far in its run, that tick gets a fix, by the next flush or reset at the latest.
+- Each fix has the first correction and the first `SAT` sentence sent for its tick, as long as no position has gone back, and no message's tick has been more than the spread below an earlier one's. Once either happens, this isn't promised again until you reset. A part that comes after a flush can also miss its fix, if its position came before that flush.
+- A `Grouper` gives a fix at the first of these, and no sooner: it has both parts and no earlier fix is held, a message arrives whose tick is more than the spread above its own, a new run begins, or you flush or reset.
+- Parts wait, join a fix, come late, and are dropped or replaced just as NOTES.md says. Each late message adds one to the late count, and each dropped or replaced part adds one to the dropped count. Nothing else changes those counts.
+- A `Sorter` passes its spread and every message to its grouper, reports every fix, and returns the grouper's counts from `late_messages()` and `dropped_parts()`. It only flushes or resets its grouper when you flush or reset, and it first passes on the messages that a false start was holding up.
 
 **Resets** (`sort_next` and `reset_and_compare` in proved.stet)
 - No message has bytes from both sides of a reset, and no fix has messages from both.
-- A grouper's reset gives every held fix, adds the waiting parts to the dropped count, and leaves the late count as it was. A sorter's byte and message counts carry on.
+- A reset gives every held fix, and adds the waiting parts to the dropped count. The counts of bytes, messages and late messages carry on.
 - The first position after a reset gets a fix, whatever its tick. Its run is one more than the last fix's, or 0 if there has been none.
-- After a reset, a sorter finds the messages that a new one would. Whatever messages and flushes follow, a grouper gives the same fixes as a new one with its spread, at the same times, apart from their run numbers, which are all higher by the same amount. Its late and dropped counts rise by just as much as the new one's.
+- After a reset, a `Sorter` finds the messages that a new one would.
+- After a reset, a `Grouper` gives the same fixes as a new one with its spread, at the same times, except that its run numbers carry on. Its late and dropped counts rise by just as much as the new one's.
 
-**Work and crashes**
-- A push, a flush or a reset works out at most one CRC, of under 1 KB, for each byte that it counts. It looks at no more than one candidate for each of those bytes, plus two for each push.
-- A held candidate whose size is known isn't looked at again until its last byte has come. A sentence's size isn't known until its `*`, so its text is read afresh as more of it arrives.
+**Work and crashes.** A *candidate* is a start marker and the bytes after it, which may turn out to be a frame.
+- For each byte that it counts, a push, a flush or a reset looks at no more than one candidate, and works out at most one CRC, of under 1 KB. A push may look at two more candidates.
+- Once an unfinished candidate's size is known, no push looks at it again until its last byte has come. A sentence's size isn't known until its `*`, so its text is read afresh as more of it arrives.
 - A grouper holds at most one more fix than its spread, whatever comes.
 - Sorting always ends and never allocates. It can only panic if a count overflows, and no count is ever above the number of bytes pushed.
 
 ### Where the proofs stop
-- The claims about `push`, `add` and `flush` are proved for the callbacks in this package, and not for yours. What a callback does isn't counted as work.
-- They take std's word for its CRC-32C. "Intact" means that a frame passes its check, as heavy damage will about once in four billion times.
-- They count the CRCs that go through src/checksum.stet. package.stet keeps the rest of the library from calling `crc.crc32c`, but not from working out a CRC some other way.
-- The rules for restarts, for when a fix goes, for what waits and for what's late or dropped are stated a second time for the claims, so they show that the code keeps them, and not that they're good rules.
+- `push`, `add`, `flush` and `reset` are proved with the callbacks in this package, and not with yours. What a callback does isn't counted as work.
+- An intact frame isn't always an undamaged one, since heavy damage passes the check about once in four billion times. The proofs also trust the standard library's CRC-32C.
+- The `encode` that you call is one line that calls the proved one in src/frame.stet. That line is only tested.
+- The limit on CRCs counts those that go through src/checksum.stet. package.stet keeps the rest of the library from calling `crc.crc32c`, but not from working out a CRC some other way.
+- The proofs show that the code keeps the rules for restarts, for when a fix goes, and for what waits, is late or is dropped. They don't show that those are good rules.
 
 ### Checked as it runs
 `stet add` reports two calls of `panic`, and no unproved guards.
