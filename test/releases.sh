@@ -3,6 +3,9 @@
 
 . test/callers/helpers.sh
 
+release 'a relay' < test/callers/relay.stet
+expect_same "$(stet run test/callers/station.stet | run)" relayed
+
 for ending in flush reset; do
   sed -n '/^```stet$/,/^```$/p' README.md | sed "/^\`\`\`/d; s/sorter\.flush/sorter.$ending/" \
     | release "README.md's example, with a $ending"
