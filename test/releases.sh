@@ -3,6 +3,11 @@
 
 . test/callers/helpers.sh
 
+# If one of the package's guards rests on a claim, every user's release has to prove the package's
+# claims again, for callbacks and calls that were never tried here. So each must be proved without.
+guards=$(stet check wiresort.stet -v 2>&1 | grep '^Guards')
+echo "$guards" | grep -Eq 'proved, 0 remain; [0-9]+ panics on purpose$' || fail "$guards"
+
 release 'a relay' < test/callers/relay.stet
 expect_same "$(stet run test/callers/station.stet | run)" relayed
 
@@ -16,3 +21,16 @@ done
 
 release 'a lone grouper' < test/callers/lone_grouper.stet
 expect_same "$(run)" 'a fix for tick 10'
+
+# A program that has any claim of its own does prove the package's again, whatever its guards need.
+own_claim='
+pub fn doubled(n: u8) -> Int {
+  claim result >= n
+
+  2 * Int(n)
+}'
+
+for extra in '' "$own_claim"; do
+  { cat test/callers/every_call.stet; echo "$extra"; } | release "every call${extra:+, and a claim}"
+  expect_same "$(stet run test/callers/station.stet | run | grep -c '^relayed')" 8
+done
