@@ -14,6 +14,7 @@ None.
 8. Suppose that positions never go back, and no message's tick is more than the spread below any earlier message's. Then each fix has the first correction and the first SAT sentence sent for its tick, unless a flush comes between its position and that part. This applies afresh from each reset, to the messages up to the next.
 9. No message and no fix is made of things from both sides of a reset.
 10. After a reset, a sorter treats the bytes that follow just as a new one with its spread would, except that its counts and run numbers carry on.
+11. A separate program that uses the package as README.md describes can be released, whichever calls it makes.
 
 ## Other rules
 A *part* is a correction or a well-formed SAT sentence.

@@ -157,9 +157,10 @@ Those have a spread of 0. With a spread of 20, the streams that keep the most fi
 - The proofs show that the code keeps the rules for restarts, for when a fix goes, and for what waits, is late or is dropped. They don't show that those are good rules.
 
 ### Checked as it runs
-`stet add` reports two calls of `panic`, and no unproved guards.
+`stet add` reports three calls of `panic`, and no unproved guards. No guard rests on a claim, so your release only proves this package's claims again if your program has claims too.
 - **"no wire carries 2^63 bytes"** guards every count. At a byte a nanosecond, a sorter would reach it after 292 years.
 - **"a scan only stops for want of bytes"** is proved never to happen with this package's callbacks. It stays so that the window's indexes are safe in a build with yours, which can't rely on that proof.
+- **"only the fixes within the spread are held"** is proved never to happen too, and stays in the same way for the indexes of a grouper's queue.
 
 ## What's only tested
 - The time per byte, since the proofs count looks and CRCs, and not searching or copying. test/hostile_streams.stet fails if any of the benchmark's streams costs more per byte than ten CRCs of 1 KB. The dearest costs about one.

@@ -307,6 +307,13 @@ pub fn a_reset_is_safe(edit sorter: Sorter) {
   sorter.reset(_ => {})
 }
 
+// Nor can any message crash a grouper that's used alone, so its queue always has room.
+pub fn any_message_is_safe(edit grouper: Grouper, message: Message) {
+  claim never panics except [count.plus]
+
+  grouper.add(message, _ => {})
+}
+
 // That exception lets off every panic in `plus`, so this says that it has no other.
 pub fn a_count_that_fits_is_safe(so_far: Int, more: Size) {
   proved require so_far + more < 1 << 63

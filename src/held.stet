@@ -31,11 +31,14 @@ pub fn HeldFixes.all(self) -> [Fix] { @slots[@first_held..@end] }
 pub fn HeldFixes.released(self) -> [Fix] { @slots[@first_released..@first_held] }
 
 pub fn HeldFixes.push(edit self, fix: Fix) {
-  require @all().size < capacity
   claim @all() == (old self).all() + [fix]
 
   if @end == capacity {
     size = @end - @first_held
+
+    // proved.stet shows that this never happens. As a `require`, it would rest on Grouper's claims,
+    // and every user's release would have to prove those again.
+    if size == capacity { panic("only the fixes within the spread are held") }
     @slots.copy_items(@first_held, 0, size)
     @first_released = 0
     @first_held = 0
