@@ -1,15 +1,15 @@
 #!/bin/sh
 # Releases separate programs that use this package, and runs them.
 
-. test/callers/helpers.sh
+. callers/helpers.sh
 
 # If one of the package's guards rests on a claim, every user's release has to prove the package's
 # claims again, for callbacks and calls that were never tried here. So each must be proved without.
 guards=$(stet check wiresort.stet -v 2>&1 | grep '^Guards')
 echo "$guards" | grep -Eq 'proved, 0 remain; [0-9]+ panics on purpose$' || fail "$guards"
 
-release 'a relay' < test/callers/relay.stet
-expect_same "$(stet run test/callers/station.stet | run)" relayed
+release 'a relay' < callers/relay.stet
+expect_same "$(stet run callers/station.stet | run)" relayed
 
 for ending in flush reset; do
   sed -n '/^```stet$/,/^```$/p' README.md | sed "/^\`\`\`/d; s/sorter\.flush/sorter.$ending/" \
@@ -19,7 +19,7 @@ tick 7 is at 1200, -300
 5 bytes of noise'
 done
 
-release 'a lone grouper' < test/callers/lone_grouper.stet
+release 'a lone grouper' < callers/lone_grouper.stet
 expect_same "$(run)" 'a fix for tick 10'
 
 # A program that has any claim of its own does prove the package's again, whatever its guards need.
@@ -31,6 +31,6 @@ pub fn doubled(n: u8) -> Int {
 }'
 
 for extra in '' "$own_claim"; do
-  { cat test/callers/every_call.stet; echo "$extra"; } | release "every call${extra:+, and a claim}"
-  expect_same "$(stet run test/callers/station.stet | run | grep -c '^relayed')" 8
+  { cat callers/every_call.stet; echo "$extra"; } | release "every call${extra:+, and a claim}"
+  expect_same "$(stet run callers/station.stet | run | grep -c '^relayed')" 8
 done
