@@ -20,10 +20,11 @@ in_box stet new . tool empty
 echo '  may read stdin' >> "$box/package.stet"
 in_box stet add "$package" bus/wiresort
 
-# Releases the program on standard input. The argument names it.
+# Releases the program on standard input. The arguments are its name, and any code to add to it.
 release() {
-  echo "releasing $1"
+  echo "releasing $1${2:+, with more code}"
   sed 's|^import wiresort|import bus/wiresort|' > "$box/src/main.stet"
+  echo "${2:-}" >> "$box/src/main.stet"
   in_box stet release
 }
 

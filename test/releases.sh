@@ -8,21 +8,7 @@
 guards=$(stet check wiresort.stet -v 2>&1 | grep '^Guards')
 echo "$guards" | grep -Eq 'proved, 0 remain; [0-9]+ panics on purpose$' || fail "$guards"
 
-release 'a relay' < callers/relay.stet
-expect_same "$(stet run callers/station.stet | run)" relayed
-
-for ending in flush reset; do
-  sed -n '/^```stet$/,/^```$/p' README.md | sed "/^\`\`\`/d; s/sorter\.flush/sorter.$ending/" \
-    | release "README.md's example, with a $ending"
-  expect_same "$(run)" 'a message for tick 7
-tick 7 is at 1200, -300
-5 bytes of noise'
-done
-
-release 'a lone grouper' < callers/lone_grouper.stet
-expect_same "$(run)" 'a fix for tick 10'
-
-# A program that has any claim of its own does prove the package's again, whatever its guards need.
+# A program that has any claim of its own does prove them again, so each is also tried with this.
 own_claim='
 pub fn doubled(n: u8) -> Int {
   claim result >= n
@@ -30,7 +16,24 @@ pub fn doubled(n: u8) -> Int {
   2 * Int(n)
 }'
 
+readme_example() {
+  sed -n '/^```stet$/,/^```$/p' README.md | sed "/^\`\`\`/d; s/sorter\.flush/sorter.$1/"
+}
+
 for extra in '' "$own_claim"; do
-  { cat callers/every_call.stet; echo "$extra"; } | release "every call${extra:+, and a claim}"
+  for ending in flush reset; do
+    readme_example $ending | release "README.md's example, with a $ending" "$extra"
+    expect_same "$(run)" 'a message for tick 7
+tick 7 is at 1200, -300
+5 bytes of noise'
+  done
+
+  release 'a lone grouper' "$extra" < callers/lone_grouper.stet
+  expect_same "$(run)" 'a fix for tick 10'
+
+  release 'a relay' "$extra" < callers/relay.stet
+  expect_same "$(stet run callers/station.stet | run)" relayed
+
+  release 'every call' "$extra" < callers/every_call.stet
   expect_same "$(stet run callers/station.stet | run | grep -c '^relayed')" 8
 done
