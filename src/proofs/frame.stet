@@ -43,7 +43,8 @@ proof fn hex_is_loaded(bytes: [u8], at: Int, number: u32) {
 
 // Later bytes only change a verdict that was waiting for them.
 pub proof fn verdicts_are_final(bytes: [u8], arrived: Size) {
-  require arrived <= bytes.size
+  // A proof's list can be longer than `examine` takes. Some users' releases fail without the limit.
+  require arrived <= bytes.size <= Size.max_items()
 
   claim examine(bytes[..arrived]) == examine(bytes)
     or (examine(bytes[..arrived]) is :undecided(needed) and bytes.size >= needed)
