@@ -37,7 +37,8 @@ fn note(event: Event, word: Str, edit log: List<Text>) {
 }
 
 // Sends the words' messages and then flushes. Returns the words with each fix in its place among
-// them, how many messages were late, and how many parts were dropped. R is a reset.
+// them, how many messages were late, and how many parts were dropped. R is a reset. At Q the wire
+// falls quiet, and the box does as README.md says.
 fn outcome(script: Str, spread: Spread? = none) -> (Text, Int, Int) {
   var sorter = if spread is some(given) { Sorter.new(given) } else { Sorter.new() }
   var grouper = if spread is some(given) { Grouper.new(given) } else { Grouper.new() }
@@ -45,6 +46,10 @@ fn outcome(script: Str, spread: Spread? = none) -> (Text, Int, Int) {
   for word in "{script} flush".words() {
     grouped.push(word)
     if word == "flush" {
+      sorted.push(word)
+      sorter.flush(event => note(event, word, edit sorted))
+      grouper.flush(fix => grouped.push(label(fix)))
+    } else if word == "Q" {
       sorted.push(word)
       sorter.flush(event => note(event, word, edit sorted))
       grouper.flush(fix => grouped.push(label(fix)))
@@ -328,4 +333,10 @@ test "a reset that comes before the old receiver's last position, or too late, s
   expect outcome("P500 R P501 P1 P2 P3")
     == ("P500 R [500] P501 P1 P2 P3 [501 in run 1] flush [3 in run 2]", 2, 0)
   expect outcome("P500 P1 R P2") == ("P500 P1 R [500] P2 flush [2 in run 1]", 1, 0)
+}
+
+test "corrections that run two behind are used, though the wire falls quiet after each tick" {
+  words = List.filled_by(5000, tick => if tick < 2 { "P{tick} Q" } else { "P{tick} C{tick - 2} Q" })
+  (log, late, dropped) = outcome(words.join(" "), spread: 3)
+  expect log.count("[") == 5000 and log.count(" C:1]") == 4998 and late == 0 and dropped == 0
 }
