@@ -192,3 +192,39 @@ test "a reset reports what a flush would, and then a sorter acts as a new one" (
     }
   }
 }
+
+// What README.md says to do when the wire falls quiet.
+fn Sorter.paused(edit self) -> List<Kept> { @given(none) }
+
+test "a pause between messages frees those that were held up, and changes nothing else" (
+  seed: u64,
+) {
+  spread: Spread = each(0, 2, 20)
+  var rng = random.new(seed), sorter = Sorter.new(spread), unpaused = Sorter.new(spread)
+  pause_rate = [0.1, 1.0][rng.below(2)]
+  for stint in erratic_stints(edit rng, spread) {
+    var events = List<Kept>(), expected = List<Kept>()
+    for input in stint {
+      // A message that's cut short is a false start, which can hold up those after it.
+      var wire = List<u8>()
+      if input is some(outgoing) { _ = send(outgoing, edit wire, edit rng) }
+      chunk: [u8]? = if input is none { none } else { wire[..] }
+      events.append(sorter.given(chunk))
+      expected.append(unpaused.given(chunk))
+      if not rng.chance(pause_rate) { continue }
+      events.append(sorter.paused())
+
+      // It's now where the other would be, if enough plain noise came to end every false start.
+      var outwaited = copy unpaused
+      expect events == expected + outwaited.given(List.filled(1024, u8(0)))
+      expect sorter.held_bytes() == 0 and outwaited.held_bytes() == 0
+      var counts = sorter.all_counts()
+      counts[2] += 1024
+      expect counts == outwaited.all_counts()
+    }
+
+    sorter.reset(event => events.push(kept(event)))
+    unpaused.reset(event => expected.push(kept(event)))
+    expect events == expected and sorter.all_counts() == unpaused.all_counts()
+  }
+}
