@@ -15,6 +15,8 @@ None.
 9. No message and no fix is made of things from both sides of a reset.
 10. After a reset, a sorter treats the bytes that follow just as a new one with its spread would, except that its counts and run numbers carry on.
 11. A separate program that uses the package as README.md describes can be released, whichever calls it makes.
+12. A pause between messages never costs a fix its correction or SAT sentence.
+13. Every rule about bytes, messages and fixes holds wherever pauses fall.
 
 ## Other rules
 A *part* is a correction or a well-formed SAT sentence.
@@ -30,6 +32,7 @@ A *part* is a correction or a well-formed SAT sentence.
 - A part for a later tick than the newest, or that comes before any position, waits. There's room for one more correction than the spread, and as many SAT sentences. If one of its kind already waits for its tick, the first stays. Otherwise, if there's no room, it replaces the one of its kind with the lowest tick, even if its own is lower still. A late part takes nothing's place.
 - A position that begins a tick, even at a restart, takes the waiting parts that have its tick. It keeps those that are above it by no more than the spread, and drops the others. A flush drops none, and nor does a position that begins no tick.
 - A waiting part that's dropped or replaced is counted as dropped, and not as late. A repeat of a waiting part is counted as neither.
+- A sorter's *pause* finishes the bytes as a flush does. It reports the intact messages behind a false start or inside a message that had only partly arrived, and the rest is noise. Those messages join and release fixes as any do. The pause itself releases no fix and drops no waiting part.
 - A *reset* of a sorter or a grouper first reports all that a flush would, so that rules 1 and 4 hold. That's the held fixes, and the intact messages behind a false start or inside a message that had only partly arrived. The rest of that message is noise.
 - A reset then drops the parts that are waiting, and counts them as dropped. No count goes back to zero. The other rules here apply afresh, so until a position comes, parts wait and none is late.
 - The first position after a reset begins a new *run* and gets its fix, whatever its tick. That run's number is one more than the last, or 0 if no position has ever come. So two resets with no position between them begin only one run.
@@ -37,5 +40,5 @@ A *part* is a correction or a well-formed SAT sentence.
 - A restart, or a tick count that wraps, costs the fixes of the first two positions that arrive after it, and so does a stray position from the far future. The third's fix lacks whatever came before its position.
 - A restart can't be seen if the ticks reach the old one before three positions have arrived, as they always do from tick 2 or earlier. The run goes on, and fixes resume there. If a fix was still held, or a part was waiting, a fix can have messages from both sides of the restart.
 - So can a fix at a restart that is seen, if it goes back only a few ticks. Before the third position, a new part can join an old held fix. After it, an old part that was kept waiting can join a new fix.
-- A row of rising late positions isn't broken by a flush, a repeated position, or any correction or sentence. A position for the newest tick or a later one breaks it, and so does a reset.
+- A row of rising late positions isn't broken by a pause, a flush, a repeated position, or any correction or sentence. A position for the newest tick or a later one breaks it, and so does a reset.
 - A SAT sentence that's malformed, or has over 255 satellites or 65,535 cm, adds nothing to a fix.

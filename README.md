@@ -34,21 +34,39 @@ tick 7 is at 1200, -300
 |-|-|
 | `Sorter.new(spread)` | Makes a sorter whose fixes wait for parts that are up to `spread` ticks out of step. That's from 0 to 20, and 0 if you leave it out. |
 | `push(chunk, report)` | Takes any number of bytes, and reports each message and fix that's ready. `report` can't fail, and has to copy any text or station data that it keeps. |
-| `flush(report)` | Reports all that's held back. A false start can hold up messages for as long as 1,024 bytes take, so call this when the wire falls quiet or ends. Don't call it after every read, since half a message becomes noise. |
+| `pause(report)` | Reports the messages that a false start is holding up, and any fixes that those release. The other fixes stay held. Call it when the wire falls quiet. |
+| `flush(report)` | Reports all that a pause would, and then every held fix. Call it when the stream ends. |
 | `reset(report)` | Reports all that a flush would, drops the parts that are waiting, and starts afresh with the same spread. Call it when you power-cycle or swap the receiver. |
 | `counts()` | The messages, message bytes, noise bytes and false starts so far. |
 | `held_bytes()` | The bytes that aren't counted yet, which are under 1,024. |
 | `late_messages()` | The messages that came too late for their tick's fix. |
 | `dropped_parts()` | The parts that came early and waited for a position, but were dropped or replaced, or were still waiting at a reset. |
 
-A fix has its tick's position, and the same tick's *parts*, its correction and `SAT` sentence, if they arrived in time. It's held until it has both and no earlier fix is held, or any message arrives whose tick is more than the spread above its own, or the ticks restart, or you flush or reset. A tick with no position has no fix. The sorter's halves, `Scanner` and `Grouper`, can also be used alone. A `Grouper` takes a spread too, and its `add`, `flush` and `reset` report fixes to a callback. A `Scanner` needs no reset, since its flush leaves nothing behind.
+A fix has its tick's position, and the same tick's *parts*, its correction and `SAT` sentence, if they arrived in time. It's held until it has both and no earlier fix is held, or any message arrives whose tick is more than the spread above its own, or the ticks restart, or you flush or reset. A tick with no position has no fix. The sorter's halves, `Scanner` and `Grouper`, can also be used alone. A `Grouper` takes a spread too, and its `add`, `flush` and `reset` report fixes to a callback. A `Grouper` needs no pause, since it holds no bytes. A `Scanner` only needs its flush, which leaves nothing behind.
 
 Only positions decide which tick is the newest, so no correction, sentence or spread can cost a position its fix. A position that comes after one with a later tick is late, even within the spread, and gets no fix unless it shows a restart (see Limits). So if fixes stop coming, look at `late_messages()`.
 
-## When to reset
-Call `reset` whenever you know that the receiver has started again, as when you power-cycle it or switch to a spare. Push the old receiver's last bytes first, or throw them away, and reset before you push any of the new one's. If an old position is pushed after the reset, it begins the new run, and the new receiver's ticks can look late again. When the wire has only fallen quiet, flush instead.
+## When to pause, flush or reset
+| When | Call | Held bytes | Held fixes | Waiting parts |
+|-|-|-|-|-|
+| The wire has fallen quiet | `pause` | Finished | Stay held | Go on waiting |
+| The stream has ended, or you won't wait any longer for a fix | `flush` | Finished | Reported | Go on waiting |
+| The receiver has started again | `reset` | Finished | Reported | Dropped |
 
-- **What came before is finished, as by a flush.** The held fixes are reported in their old run, with the intact messages that a false start was holding up. A message that had only partly arrived is noise, apart from any whole frame inside it. The parts that were waiting are dropped, and counted by `dropped_parts()`.
+All three finish the bytes in the same way. The intact messages that a false start was holding up are reported, and join and release fixes by the usual rules. A message that had only partly arrived is noise, apart from any whole frame inside it. So don't call any of them after every read, which can end in the middle of a message.
+
+### Pausing
+A false start holds up the messages behind it until as many as 1,024 bytes have come, however long that takes. So call `pause` when the wire falls quiet. A pause between messages never costs a fix its correction or `SAT` sentence, and no pause breaks a row of late positions.
+
+**After a pause, held fixes go on waiting until messages resume or you flush.** A sorter has no clock, so if the receiver has stopped for good, its last fixes only come when you flush or reset.
+
+### Flushing
+Call `flush` when the stream ends, or when the wire has been quiet for so long that you'd rather have the held fixes as they are. **A flush can make parts late at any spread,** since it sends on the fixes that they would have joined. If corrections run behind and you flush after each tick, no fix is corrected.
+
+### Resetting
+Call `reset` whenever you know that the receiver has started again, as when you power-cycle it or switch to a spare. Push the old receiver's last bytes first, or throw them away, and reset before you push any of the new one's. If an old position is pushed after the reset, it begins the new run, and the new receiver's ticks can look late again. When the wire has only fallen quiet, pause instead.
+
+- **What came before is finished, as by a flush.** The held fixes are reported in their old run. The parts that were waiting are dropped, and counted by `dropped_parts()`.
 - **What comes after is treated as by a new sorter,** except that the counts and run numbers carry on. All that this page says about positions, parts and spreads applies afresh. Parts wait for the first position, which gets its fix and begins a new run, whatever its tick. That run's number is one more than the last, or 0 if no position has ever come, so a second reset before that position uses up no number.
 
 A reset avoids the second and third of the Limits below, for the restart that it announces. No fix is lost, the new run can't go unseen, and no fix or message has things from both sides of it. It doesn't help with a restart that you don't know of, a stray position from the far future, a replay, or a false start that passes its check between two resets.
@@ -57,7 +75,7 @@ A reset avoids the second and third of the Limits below, for the restart that it
 Suppose that positions never go back, and no message's tick is more than the spread below any earlier message's. Then each fix has the first correction and `SAT` sentence sent for its tick, unless you flush between its position and that part. So corrections that run up to three ticks behind, or ahead, need `Sorter.new(spread: 3)`. If they run two behind while sentences run two ahead, that takes 4.
 
 To find the spread that a receiver needs, start at 0 and watch the two counts. Raise it until they stop falling, and use the smallest that gets them there. They may not move at all until it's wide enough, so try 20 to see how low they can go.
-- **`late_messages()` rises when parts run further behind than the spread.** Parts that run too far ahead can raise it too, since they send fixes on before their other parts have come. No spread helps a late position, a part whose position was lost, or a repeat that comes after its fix has gone.
+- **`late_messages()` rises when parts run further behind than the spread.** Parts that run too far ahead can raise it too, since they send fixes on before their other parts have come. No spread helps a late position, a part whose position was lost, a part whose fix you've flushed, or a repeat that comes after its fix has gone.
 - **`dropped_parts()` rises when parts run further ahead than the spread.** No spread helps an early part whose position was lost.
 
 **The cost is delay.** Fixes come in order, so one missing part holds up its own fix and all those behind it, even complete ones, until a message comes that's more than the spread later. At ten ticks a second, a spread of 20 can make that about two seconds. If a receiver sends no `SAT` sentences, every fix waits that long. Messages are never delayed by the spread.

@@ -59,8 +59,15 @@ pub fn Sorter.push(edit self, chunk: [u8], report: fn(Event)) {
   @scanner.push(chunk, found => report_with_fixes(found, edit @grouper, report))
 }
 
-// Reports all that's being held back. Call it when the stream ends or the wire falls quiet, and not
-// after every read, since a message that has only partly arrived becomes noise.
+// Reports the messages that a false start is holding up, and any fixes that those release. The
+// other fixes stay held. Call it when the wire falls quiet, and not after every read, since a
+// message that has only partly arrived becomes noise.
+pub fn Sorter.pause(edit self, report: fn(Event)) {
+  @scanner.flush(found => report_with_fixes(found, edit @grouper, report))
+}
+
+// Does what a pause does, and then reports every held fix, so a part that comes for one afterward
+// is late. Call it when the stream ends.
 pub fn Sorter.flush(edit self, report: fn(Event)) {
   claim promises.no_tick_lacks_a_fix(
     @grouper.recent_heard(),

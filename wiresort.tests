@@ -1,5 +1,6 @@
 import random
 import ./src/plain_grouper
+import ./src/plain_scanner
 import ./src/samples { correction, erratic_inputs, erratic_stints, position, sentence }
 
 fn label(event: Event) -> Text {
@@ -105,6 +106,17 @@ fn kept(event: Event) -> Kept {
   }
 }
 
+// Each message, and then the fixes that it released. A none is a flush.
+fn in_order(arrived: [Message?], released: [List<Fix>]) -> List<Kept> {
+  var events = List<Kept>()
+  for at, input in arrived {
+    if input is some(found) { events.push(:frame(encode(found))) }
+    for ready in released[at] { events.push(:fix(ready)) }
+  }
+
+  events
+}
+
 test "each fix follows the message or flush that it's due at, whatever ticks do" (seed: u64) {
   spread: Spread = each(0, 2, 20)
   var rng = random.new(seed)
@@ -122,11 +134,7 @@ test "each fix follows the message or flush that it's due at, whatever ticks do"
 
   arrived.push(none)
   plain = plain_grouper.group(arrived, spread)
-  var expected = List<Kept>()
-  for at, input in arrived {
-    if input is some(found) { expected.push(:frame(encode(found))) }
-    for ready in plain.ready[at] { expected.push(:fix(ready)) }
-  }
+  expected = in_order(arrived, plain.ready)
 
   var sorter = Sorter.new(spread), events = List<Kept>()
   for wire in wires {
@@ -193,9 +201,6 @@ test "a reset reports what a flush would, and then a sorter acts as a new one" (
   }
 }
 
-// What README.md says to do when the wire falls quiet.
-fn Sorter.paused(edit self) -> List<Kept> { @given(none) }
-
 test "a pause between messages frees those that were held up, and changes nothing else" (
   seed: u64,
 ) {
@@ -212,7 +217,7 @@ test "a pause between messages frees those that were held up, and changes nothin
       events.append(sorter.given(chunk))
       expected.append(unpaused.given(chunk))
       if not rng.chance(pause_rate) { continue }
-      events.append(sorter.paused())
+      sorter.pause(event => events.push(kept(event)))
 
       // It's now where the other would be, if enough plain noise came to end every false start.
       var outwaited = copy unpaused
@@ -227,4 +232,28 @@ test "a pause between messages frees those that were held up, and changes nothin
     unpaused.reset(event => expected.push(kept(event)))
     expect events == expected and sorter.all_counts() == unpaused.all_counts()
   }
+}
+
+test "pauses at any byte each end a stream, and all the messages are grouped as one" (seed: u64) {
+  spread: Spread = each(0, 2, 20)
+  var rng = random.new(seed), wire = List<u8>()
+  for input in erratic_inputs(edit rng, spread) {
+    if input is some(outgoing) { _ = send(outgoing, edit wire, edit rng) }
+  }
+
+  var sorter = Sorter.new(spread), events = List<Kept>(), arrived = List<Message?>(), noise = 0
+  for burst in wire.chunks(1 + rng.below(200)) {
+    events.append(sorter.given(burst))
+    sorter.pause(event => events.push(kept(event)))
+    reading = plain_scanner.read_stream(burst)
+    for found in reading.messages { arrived.push(found) }
+    noise += reading.noise.size
+    expect sorter.held_bytes() == 0 and sorter.counts().noise_bytes == noise
+  }
+
+  events.append(sorter.given(none))
+  arrived.push(none)
+  plain = plain_grouper.group(arrived, spread)
+  expect events == in_order(arrived, plain.ready) and sorter.late_messages() == plain.late_messages
+  expect sorter.dropped_parts() == plain.dropped_parts
 }

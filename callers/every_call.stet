@@ -6,6 +6,7 @@ import wiresort { Event, Grouper, Message, Scanner, Sorter, Spread }
 fn use_a_sorter(wire: [u8], report: fn(Event)) {
   var sorter = Sorter.new(Spread.of(wire.size) else 20)
   sorter.push(wire, report)
+  sorter.pause(report)
   sorter.flush(report)
   sorter.reset(report)
   Console.print("{sorter.counts()}, {sorter.held_bytes()} held")

@@ -16,8 +16,8 @@ pub fn correction(tick: Tick, station_data: [u8], east_cm: i16 = -30) -> Message
 }
 
 // What a receiver might say whose ticks repeat, straggle, run ahead, jump, wrap and start over. A
-// none is a pause, at which its reader flushes. A wider spread gets ticks that stray further, and
-// fewer pauses, so that it fills up.
+// none is where its reader flushes. A wider spread gets ticks that stray further, and fewer
+// flushes, so that it fills up.
 pub fn erratic_inputs(edit rng: random.Rng, spread: Spread = 0) -> List<Message?> {
   var inputs = List<Message?>(), now: Tick = 0
   runs_ahead = rng.chance(0.5)

@@ -37,8 +37,8 @@ fn note(event: Event, word: Str, edit log: List<Text>) {
 }
 
 // Sends the words' messages and then flushes. Returns the words with each fix in its place among
-// them, how many messages were late, and how many parts were dropped. R is a reset. At Q the wire
-// falls quiet, and the box does as README.md says.
+// them, how many messages were late, and how many parts were dropped. R is a reset, and Q is
+// a pause, which a grouper has no need of.
 fn outcome(script: Str, spread: Spread? = none) -> (Text, Int, Int) {
   var sorter = if spread is some(given) { Sorter.new(given) } else { Sorter.new() }
   var grouper = if spread is some(given) { Grouper.new(given) } else { Grouper.new() }
@@ -51,8 +51,7 @@ fn outcome(script: Str, spread: Spread? = none) -> (Text, Int, Int) {
       grouper.flush(fix => grouped.push(label(fix)))
     } else if word == "Q" {
       sorted.push(word)
-      sorter.flush(event => note(event, word, edit sorted))
-      grouper.flush(fix => grouped.push(label(fix)))
+      sorter.pause(event => note(event, word, edit sorted))
     } else if word == "R" {
       sorted.push(word)
       sorter.reset(event => note(event, word, edit sorted))
@@ -339,4 +338,69 @@ test "corrections that run two behind are used, though the wire falls quiet afte
   words = List.filled_by(5000, tick => if tick < 2 { "P{tick} Q" } else { "P{tick} C{tick - 2} Q" })
   (log, late, dropped) = outcome(words.join(" "), spread: 3)
   expect log.count("[") == 5000 and log.count(" C:1]") == 4998 and late == 0 and dropped == 0
+}
+
+test "a pause keeps the fixes held, where a flush would make their corrections late" {
+  script = "P10 S10 Q P11 S11 C10 Q P12 S12 C11 Q"
+  expect outcome(script, spread: 3)
+    == ("P10 S10 Q P11 S11 C10 [10 C:1 S] Q P12 S12 C11 [11 C:1 S] Q flush [12 S]", 0, 0)
+  expect outcome(script.replace("Q", "flush"), spread: 3)
+    == ("P10 S10 flush [10 S] P11 S11 C10 flush [11 S] P12 S12 C11 flush [12 S] flush", 2, 0)
+}
+
+test "a pause drops no waiting part, and doesn't break a row of late positions" {
+  expect outcome("C10 S10 Q Q P10") == ("C10 S10 Q Q P10 [10 C:1 S] flush", 0, 0)
+  expect outcome("P500 Q P1 Q P2 Q P3") == ("P500 Q P1 Q P2 Q P3 [500] flush [3 in run 1]", 2, 0)
+}
+
+fn frames(script: Str) -> List<u8> {
+  script.words().map(word => wiresort.encode(message_for(word))).join([])
+}
+
+fn word_for(event: Event) -> Text {
+  match event {
+    :message(found) => match found.body {
+      :position(_) => "P{found.tick}"
+      :correction(_) => "C{found.tick}"
+      :sentence(_) => "S{found.tick}"
+    }
+    :fix(ready) => label(ready)
+  }
+}
+
+// Pushes each burst of bytes, with a pause between one and the next, and then flushes. Returns the
+// events, with each pause and the flush just before those that it reported.
+fn in_bursts(edit sorter: Sorter, bursts: [List<u8>]) -> Text {
+  var log = List<Text>()
+  for at, burst in bursts {
+    if at > 0 {
+      log.push("Q")
+      sorter.pause(event => log.push(word_for(event)))
+      expect sorter.held_bytes() == 0
+    }
+
+    sorter.push(burst, event => log.push(word_for(event)))
+  }
+
+  log.push("flush")
+  sorter.flush(event => log.push(word_for(event)))
+  log.join(" ")
+}
+
+test "the messages that a pause frees join and release fixes as usual" {
+  false_start: List<u8> = [0x25, 0xf0, 0x03]
+  var sorter = Sorter.new(spread: 3)
+  bursts = [false_start + frames("P10 S10"), false_start + frames("P11 C10"), []]
+  expect in_bursts(edit sorter, bursts) == "Q P10 S10 Q P11 C10 [10 C:1 S] flush [11]"
+  expect sorter.counts().noise_bytes == 6
+  expect sorter.late_messages() == 0 and sorter.dropped_parts() == 0
+}
+
+test "a message that a pause cuts in two is noise" {
+  cut = frames("P11")
+  var sorter = Sorter.new(spread: 1)
+  bursts = [frames("C10"), concat([frames("P10"), cut[..10]]), concat([cut[10..], frames("S10")])]
+  expect in_bursts(edit sorter, bursts) == "C10 Q P10 Q S10 [10 C:1 S] flush"
+  expect sorter.counts().messages == 3 and sorter.counts().noise_bytes == 20
+  expect sorter.late_messages() == 0 and sorter.dropped_parts() == 0
 }
