@@ -138,13 +138,13 @@ Those have a spread of 0. With a spread of 20, the streams that keep the most fi
 - An intact frame is read back as the message that was written, whatever follows it. Nothing else is read as a message.
 - It takes at most 1,024 bytes to tell a frame from a false start, and no later byte changes the answer.
 
-**Messages** (src/reading.stet, and `sort_all` and `sort_next` in proved.stet). Each flush or reset ends one *stream* of bytes and begins the next. These hold for every stream.
+**Messages** (src/reading.stet, and `sort_all` and `sort_next` in proved.stet). Each pause, flush or reset ends one *stream* of bytes and begins the next. These hold for every stream.
 - The same messages are reported, however the stream is cut into chunks.
 - A false start never costs an intact message, unless the false start passes its check (see Limits). Every intact frame is reported, except one that begins inside another intact frame.
 - Each message that's reported has its own intact frame in the stream, and they come in that order.
 - Every byte is counted once. Message bytes are the sizes of the reported frames, and noise bytes are all the rest.
 
-**Fixes** (src/promises.stet, src/timeline.stet and src/rules.stet). These hold at every spread, and afresh from each reset.
+**Fixes** (src/promises.stet, src/timeline.stet and src/rules.stet). These hold at every spread, wherever pauses fall, and afresh from each reset.
 - A fix's position and parts all come from reported messages with that fix's tick. If the receiver restarts and you don't reset, they can be from both sides of the restart (see Limits).
 - Within a run, the fixes' ticks rise, so no tick gets two fixes in one run. Without a reset, a new run begins at the third late position in a row with rising ticks, and at no other time.
 - The positions alone decide which of them get a fix, in which run and in what order. No correction, sentence or spread changes that.
@@ -154,6 +154,10 @@ Those have a spread of 0. With a spread of 20, the streams that keep the most fi
 - Parts wait, join a fix, come late, and are dropped or replaced just as NOTES.md says. Each late message adds one to the late count, and each dropped or replaced part adds one to the dropped count. Nothing else changes those counts.
 - A `Sorter` passes its spread and every message to its grouper, reports every fix, and returns the grouper's counts from `late_messages()` and `dropped_parts()`. It only flushes or resets its grouper when you flush or reset, and it first passes on the messages that a false start was holding up.
 
+**Pauses** (`sort_with_pauses` and `a_pause_alone_changes_no_fix` in proved.stet)
+- A pause leaves no byte uncounted, and does nothing to the fixes but pass on the messages that it frees. If it frees none, it reports nothing, and the held fixes, the waiting parts and any row of late positions stay just as they were.
+- While the reported messages stay within the spread, as above, each fix has its first correction and `SAT` sentence, however many pauses come between them.
+
 **Resets** (`sort_next` and `reset_and_compare` in proved.stet)
 - No message has bytes from both sides of a reset, and no fix has messages from both.
 - A reset gives every held fix, and adds the waiting parts to the dropped count. The counts of bytes, messages and late messages carry on.
@@ -162,13 +166,13 @@ Those have a spread of 0. With a spread of 20, the streams that keep the most fi
 - After a reset, a `Grouper` gives the same fixes as a new one with its spread, at the same times, except that its run numbers carry on. Its late and dropped counts rise by just as much as the new one's.
 
 **Work and crashes.** A *candidate* is a start marker and the bytes after it, which may turn out to be a frame.
-- For each byte that it counts, a push, a flush or a reset looks at no more than one candidate, and works out at most one CRC, of under 1 KB. A push may look at two more candidates.
+- For each byte that it counts, a push, a pause, a flush or a reset looks at no more than one candidate, and works out at most one CRC, of under 1 KB. A push may look at two more candidates.
 - Once an unfinished candidate's size is known, no push looks at it again until its last byte has come. A sentence's size isn't known until its `*`, so its text is read afresh as more of it arrives.
 - A grouper holds at most one more fix than its spread, whatever comes.
 - Sorting always ends and never allocates. It can only panic if a count overflows, and no count is ever above the number of bytes pushed.
 
 ### Where the proofs stop
-- `push`, `add`, `flush` and `reset` are proved with the callbacks in this package, and not with yours. What a callback does isn't counted as work.
+- `push`, `add`, `pause`, `flush` and `reset` are proved with the callbacks in this package, and not with yours. What a callback does isn't counted as work.
 - An intact frame isn't always an undamaged one, since heavy damage passes the check about once in four billion times. The proofs also trust the standard library's CRC-32C.
 - The `encode` that you call is one line that calls the proved one in src/frame.stet. That line is only tested.
 - The limit on CRCs counts those that go through src/checksum.stet. package.stet keeps the rest of the library from calling `crc.crc32c`, but not from working out a CRC some other way.
@@ -184,6 +188,7 @@ Those have a spread of 0. With a spread of 20, the streams that keep the most fi
 - The time per byte, since the proofs count looks and CRCs, and not searching or copying. test/hostile_streams.stet fails if any of the benchmark's streams costs more per byte than ten CRCs of 1 KB. The dearest costs about one.
 - That a `Sorter` reports each fix at the right place among the messages. It's compared with a plain model, on ticks that repeat, straggle, run ahead, wrap and start over, at spreads of 0, 2 and 20.
 - That a whole `Sorter` acts as a new one after a reset, with the same events from each call and the same rise in every count. The proofs cover each half. It's compared with a new sorter on erratic streams that resets cut at any byte.
+- That a whole `Sorter` gives the same events and counts with pauses between its messages as without, whatever the ticks do. It's compared with one that never pauses, and with the plain model when pauses fall at any byte.
 - The table of orders above, and what the two counts show when a spread is too small. The proofs cover the rules that those follow from.
 - That the spreads are just those from 0 to 20.
 - That a flipped bit in a frame makes it a false start, and that a frame which lost its end isn't completed by the next one. Those are tried on samples. About one cut in four billion is completed, as in the example under Limits.

@@ -98,8 +98,8 @@ spec fn Reported.is_all_of(self, sorter: Sorter) -> Bool {
     and @fixes == sorter.grouper.fixes
 }
 
-// A sorter keeps that true at every push, flush and reset. It's spelled out, so that the prover
-// sees what the scanner's loop has to keep equal.
+// A sorter keeps that true at every push, pause, flush and reset. It's spelled out, so that the
+// prover sees what the scanner's loop has to keep equal.
 pub fn push_reports(edit sorter: Sorter, chunk: [u8], edit reported: Reported) {
   proved require reported.is_all_of(sorter)
   claim reported.messages == sorter.scanner.delivered
@@ -107,6 +107,15 @@ pub fn push_reports(edit sorter: Sorter, chunk: [u8], edit reported: Reported) {
   claim reported.fixes == sorter.grouper.fixes
 
   sorter.push(chunk, event => reported.note(event))
+}
+
+pub fn pause_reports(edit sorter: Sorter, edit reported: Reported) {
+  proved require reported.is_all_of(sorter)
+  claim reported.messages == sorter.scanner.delivered
+  claim sorter.grouper.heard == sorter.scanner.delivered
+  claim reported.fixes == sorter.grouper.fixes
+
+  sorter.pause(event => reported.note(event))
 }
 
 pub fn flush_reports(edit sorter: Sorter, edit reported: Reported) {
@@ -141,17 +150,17 @@ spec fn Reported.keeps_promises(self, was: Grouper) -> Bool {
     and promises.no_part_is_missed(messages, was.flushes + [messages], was.spread, fixes)
 }
 
-pub type Ending = flush | reset
+pub type Ending = pause | flush | reset
 
-// Sorts a stream that's cut into chunks in any way, with a sorter that's new or has been flushed or
-// reset.
+// Sorts a stream that's cut into chunks in any way, with a sorter that's new or has been paused,
+// flushed or reset.
 pub fn sort_next(edit sorter: Sorter, chunks: [[u8]], ending: Ending, edit reported: Reported) {
   spec earlier = (old reported).messages
   spec earlier_bytes = (old sorter).counts().total_bytes()
   spec was = (old sorter).grouper
 
-  // It leaves the sorter ready for another stream, so these laws hold after any number of flushes
-  // and resets.
+  // It leaves the sorter ready for another stream, so these laws hold after any number of pauses,
+  // flushes and resets.
   proved require reported.is_all_of(sorter) and sorter.held_bytes() == 0
   claim reported.is_all_of(sorter) and sorter.held_bytes() == 0
 
@@ -159,7 +168,13 @@ pub fn sort_next(edit sorter: Sorter, chunks: [[u8]], ending: Ending, edit repor
   claim sorter.counts().total_bytes() == earlier_bytes + chunks.sum(chunk => chunk.size)
   claim sorter.counts().describes(reported.messages)
   claim promises.fixes_rise(reported.fixes)
-  claim reported.keeps_promises(was)
+  claim if ending is not :pause { reported.keeps_promises(was) }
+
+  // A pause adds no flush to those that can cost a fix a part. The fixes that it leaves held are
+  // judged with the rest, at the next flush or reset.
+  claim if ending is :pause {
+    sorter.grouper.carries_on_from(was) and sorter.grouper.flushes == was.flushes
+  }
 
   // The only flush that can cost a fix a part is the one at the end of each stream.
   claim if ending is :flush {
@@ -190,6 +205,7 @@ pub fn sort_next(edit sorter: Sorter, chunks: [[u8]], ending: Ending, edit repor
   }
 
   match ending {
+    :pause => pause_reports(edit sorter, edit reported)
     :flush => flush_reports(edit sorter, edit reported)
     :reset => reset_reports(edit sorter, edit reported)
   }
@@ -246,6 +262,41 @@ pub fn sort_all(spread: Spread, chunks: [[u8]]) -> (Sorter, Reported) {
   (sorter, reported)
 }
 
+// Sorts a new sorter's bursts of chunks, with a pause after each, and flushes at the end.
+pub fn sort_with_pauses(spread: Spread, bursts: [List<[u8]>]) -> Reported {
+  claim result.messages == bursts.flat_map(burst => messages_in(joined(burst), :has_ended))
+
+  // However many pauses there are, no tick loses its fix, and no fix loses a part.
+  claim promises.no_tick_lacks_a_fix(result.messages, 0, result.fixes)
+  claim promises.only_positions_decide(result.messages, 0, result.fixes)
+  claim if promises.stays_within(result.messages, spread) {
+    every fix in result.fixes { promises.has_first_parts(result.messages, fix) }
+  }
+
+  var sorter = Sorter.new(spread), reported = Reported {}
+  spec at_start = sorter.grouper
+  for done, burst in bursts {
+    invariant reported.is_all_of(sorter) and sorter.held_bytes() == 0
+    invariant sorter.grouper.carries_on_from(at_start) and sorter.grouper.flushes == []
+    invariant reported.messages
+      == bursts[..done].flat_map(each => messages_in(joined(each), :has_ended))
+
+    sort_next(edit sorter, burst, :pause, edit reported)
+  }
+
+  sort_next(edit sorter, [], :flush, edit reported)
+  reported
+}
+
+// A pause that frees no message reports nothing, and leaves the grouper just as it was.
+pub fn a_pause_alone_changes_no_fix(edit sorter: Sorter, edit reported: Reported) {
+  claim if sorter.scanner.delivered == (old sorter).scanner.delivered {
+    identical(sorter.grouper, (old sorter).grouper) and identical(reported, old reported)
+  }
+
+  sorter.pause(event => reported.note(event))
+}
+
 // The spread never changes which positions get a fix, in which run, or in what order.
 pub proof fn the_spread_places_no_fix(one: Spread, another: Spread, chunks: [[u8]]) {
   claim if sort_all(one, chunks) returns first and sort_all(another, chunks) returns second {
@@ -297,6 +348,14 @@ pub fn push_and_flush_are_safe(edit sorter: Sorter, chunk: [u8]) {
 
   sorter.push(chunk, _ => {})
   sorter.flush(_ => {})
+}
+
+pub fn a_pause_is_safe(edit sorter: Sorter) {
+  claim never panics except [count.plus]
+  claim never allocates
+  claim terminates
+
+  sorter.pause(_ => {})
 }
 
 pub fn a_reset_is_safe(edit sorter: Sorter) {

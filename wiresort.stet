@@ -63,6 +63,14 @@ pub fn Sorter.push(edit self, chunk: [u8], report: fn(Event)) {
 // other fixes stay held. Call it when the wire falls quiet, and not after every read, since a
 // message that has only partly arrived becomes noise.
 pub fn Sorter.pause(edit self, report: fn(Event)) {
+  claim frame.examine.calls.size <= old @scanner.held_bytes except [report]
+  claim checksum.of.calls.size <= old @scanner.held_bytes except [report]
+  claim before checksum.of(data) { data.size < 1024 } except [report]
+
+  // Only the messages that it frees can release a fix, or drop a part.
+  claim Grouper.flush never called except [report]
+  claim Grouper.reset never called except [report]
+
   @scanner.flush(found => report_with_fixes(found, edit @grouper, report))
 }
 
