@@ -37,7 +37,7 @@ A *part* is a correction or a well-formed SAT sentence.
 - A reset then drops the parts that are waiting, and counts them as dropped. No count goes back to zero. The other rules here apply afresh, so until a position comes, parts wait and none is late.
 - The first position after a reset begins a new *run* and gets its fix, whatever its tick. That run's number is one more than the last, or 0 if no position has ever come. So two resets with no position between them begin only one run.
 - A *restart* is when the ticks start over with no reset. Three late positions in a row, with rising ticks, begin a new run at the third. A replay of three old positions counts as a restart too.
-- A restart, or a tick count that wraps, costs the fixes of the first two positions that arrive after it, and so does a stray position from the far future. The third's fix lacks whatever came before its position.
+- After a restart, a tick count that wraps, or a stray position from the far future, no position gets a fix until three late ones rise in a row, or the ticks catch up and pass the newest. That costs two fixes if the positions rise, and any number if they don't or the stray keeps coming back. The late count shows it, and a reset ends it. The third position's fix lacks whatever came before that position.
 - A restart can't be seen if the ticks reach the old one before three positions have arrived, as they always do from tick 2 or earlier. The run goes on, and fixes resume there. If a fix was still held, or a part was waiting, a fix can have messages from both sides of the restart.
 - So can a fix at a restart that is seen, if it goes back only a few ticks. Before the third position, a new part can join an old held fix. After it, an old part that was kept waiting can join a new fix.
 - A row of rising late positions isn't broken by a pause, a flush, a repeated position, or any correction or sentence. A position for the newest tick or a later one breaks it, and so does a reset.

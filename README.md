@@ -69,7 +69,7 @@ Call `reset` whenever you know that the receiver has started again, as when you 
 - **What came before is finished, as by a flush.** The held fixes are reported in their old run. The parts that were waiting are dropped, and counted by `dropped_parts()`.
 - **What comes after is treated as by a new sorter,** except that the counts and run numbers carry on. All that this page says about positions, parts and spreads applies afresh. Parts wait for the first position, which gets its fix and begins a new run, whatever its tick. That run's number is one more than the last, or 0 if no position has ever come, so a second reset before that position uses up no number.
 
-A reset avoids the second and third of the Limits below, for the restart that it announces. No fix is lost, the new run can't go unseen, and no fix or message has things from both sides of it. It doesn't help with a restart that you don't know of, a stray position from the far future, a replay, or a false start that passes its check between two resets.
+A reset avoids the second and third of the Limits below, for the restart that it announces. No fix is lost, the new run can't go unseen, and no fix or message has things from both sides of it. It doesn't prevent a restart that you don't know of, a stray position from the far future, a replay, or a false start that passes its check between two resets. But if a restart or a stray has stopped the fixes, a reset starts them again.
 
 ## Choosing a spread
 Suppose that positions never go back, and no message's tick is more than the spread below any earlier message's. Then each fix has the first correction and `SAT` sentence sent for its tick, unless you flush between its position and that part. So corrections that run up to three ticks behind, or ahead, need `Sorter.new(spread: 3)`. If they run two behind while sentences run two ahead, that takes 4.
@@ -115,7 +115,7 @@ demo/ is a sightseeing bus's commentary box, with a simulated receiver that dama
 
 ## Limits
 - **A false start that passes its check is a message,** and what's inside it is its data, since nothing on the wire tells it from a real one. Noise manages that about once in four billion well-formed false starts, and someone who forges a check can do it at will. For example, a sentence that's cut off after `$000620F9,SAT,5,909` swallows any short sentence that comes next.
-- **Without a reset, a restart has to be guessed from the ticks.** Three late positions in a row, with rising ticks, begin a new run, which a fix's `run` counts. The first two get no fix, and one stray position from the far future costs the same two. A restart goes unseen if the ticks reach the old one before three positions have come, and then a fix can join messages with the same tick from both sides of it.
+- **Without a reset, a restart has to be guessed from the ticks.** Three late positions in a row, with rising ticks, begin a new run, which a fix's `run` counts. **No fix comes until that happens, or the ticks catch up** and pass the old one. If the new positions rise, that costs two fixes, but otherwise it can cost any number: `P5000` and then `P1 P0 P3 P2 …` gives no fix after 5000's for as long as those stay below it. A stray position from the far future costs the same, and one that keeps coming back breaks the row each time. `late_messages()` shows all this, and a reset ends it. A restart goes unseen if the ticks reach the old one before three positions have come, and then a fix can join messages with the same tick from both sides of it.
 - **If a restart goes back only a few ticks, and you don't reset, a part can join a held fix with its tick from before the restart.** With a spread of 3, `P10 P11 P12 P9 P10 C10 P11` gives the new `C10` to the old fix for tick 10. In the same way, a part that was waiting before the restart can join a fix of the new run, if it's within the spread of the position that begins that run.
 - **A replay of three old positions counts as a restart,** even from inside a damaged correction. Old positions then come as fixes of a new run.
 - **Only the three formats above are read,** and anything else is noise. A sentence holds at most 100 characters, and a correction 1,008 bytes of station data, so no frame is over 1,024 bytes.

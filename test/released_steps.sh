@@ -40,3 +40,8 @@ check '0 P500 pause P1 pause P2 pause P3 flush' \
 check '2 P500 C501 pause reset P1 flush' \
   'P500: P500 C501: C501 pause: reset: [500] P1: P1 flush: [1 in run 1]' \
   '3 messages in 56 bytes, 0 noise, 0 false starts, 0 held, 0 late, 1 dropped'
+
+check '0 P10 P999999 P11 P12 P999999 P13 P14 P999999 P15 P16 flush' \
+  "P10: P10 P999999: P999999 [10] P11: P11 P12: P12 P999999: P999999 P13: P13 P14: P14 \
+P999999: P999999 P15: P15 P16: P16 flush: [999999]" \
+  '10 messages in 200 bytes, 0 noise, 0 false starts, 0 held, 6 late, 0 dropped'

@@ -404,3 +404,17 @@ test "a message that a pause cuts in two is noise" {
   expect sorter.counts().messages == 3 and sorter.counts().noise_bytes == 20
   expect sorter.late_messages() == 0 and sorter.dropped_parts() == 0
 }
+
+test "no fix comes until three late positions rise in a row, the ticks catch up, or a reset" {
+  swapped = "P5000 " + List.filled_by(4000, at => "P{at ^ 1}").join(" ")
+  expect outcome(swapped) == ("{swapped} flush [5000]", 4000, 0)
+  expect outcome("{swapped} P4000 P4001")
+    == ("{swapped} P4000 P4001 [5000] flush [4001 in run 1]", 4001, 0)
+  expect outcome("{swapped} P5000 P5001") == ("{swapped} P5000 P5001 [5000] flush [5001]", 4000, 0)
+  expect outcome("{swapped} R P1") == ("{swapped} R [5000] P1 flush [1 in run 1]", 4000, 0)
+}
+
+test "a stray position that keeps coming back stops the fixes" {
+  rest = "P11 P12 P999999 P13 P14 P999999 P15 P16"
+  expect outcome("P10 P999999 {rest}") == ("P10 P999999 [10] {rest} flush [999999]", 6, 0)
+}
