@@ -117,6 +117,7 @@ demo/ is a sightseeing bus's commentary box, with a simulated receiver that dama
 - **A false start that passes its check is a message,** and what's inside it is its data, since nothing on the wire tells it from a real one. Noise manages that about once in four billion well-formed false starts, and someone who forges a check can do it at will. For example, a sentence that's cut off after `$000620F9,SAT,5,909` swallows any short sentence that comes next.
 - **Without a reset, a restart has to be guessed from the ticks.** Three late positions in a row, with rising ticks, begin a new run, which a fix's `run` counts. **No fix comes until that happens, or the ticks catch up** and pass the old one. If the new positions rise, that costs two fixes, but otherwise it can cost any number: `P5000` and then `P1 P0 P3 P2 …` gives no fix after 5000's for as long as those stay below it. A stray position from the far future costs the same, and one that keeps coming back breaks the row each time. `late_messages()` shows all this, and a reset ends it. A restart goes unseen if the ticks reach the old one before three positions have come, and then a fix can join messages with the same tick from both sides of it.
 - **If a restart goes back only a few ticks, and you don't reset, a part can join a held fix with its tick from before the restart.** With a spread of 3, `P10 P11 P12 P9 P10 C10 P11` gives the new `C10` to the old fix for tick 10. In the same way, a part that was waiting before the restart can join a fix of the new run, if it's within the spread of the position that begins that run.
+- **A relayed position can move the bus.** If a correction is damaged, or a pause, flush or reset cuts it, any whole frame in its station data is reported as the receiver's own, since nothing on the wire says whose it is. A position there can give an ordinary fix somewhere else, and cost true ones as a stray does. `P500`, a damaged correction whose data is `P900`, and then `P501 P502 P503` gives a fix for 900, and none for 501 or 502.
 - **A replay of three old positions counts as a restart,** even from inside a damaged correction. Old positions then come as fixes of a new run.
 - **Only the three formats above are read,** and anything else is noise. A sentence holds at most 100 characters, and a correction 1,008 bytes of station data, so no frame is over 1,024 bytes.
 

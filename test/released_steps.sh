@@ -45,3 +45,9 @@ check '0 P10 P999999 P11 P12 P999999 P13 P14 P999999 P15 P16 flush' \
   "P10: P10 P999999: P999999 [10] P11: P11 P12: P12 P999999: P999999 P13: P13 P14: P14 \
 P999999: P999999 P15: P15 P16: P16 flush: [999999]" \
   '10 messages in 200 bytes, 0 noise, 0 false starts, 0 held, 6 late, 0 dropped'
+
+# This is a C500 whose data is P900, without its last byte.
+damaged=x251400f401000001000100238403000064000000c80000002003fbdaf2958bd480aae8
+check "0 P500 $damaged P501 P502 P503 flush" \
+  'P500: P500 bytes: P501: P900 [500] P501 P502: P502 P503: P503 [900] flush: [503 in run 1]' \
+  '5 messages in 100 bytes, 15 noise, 1 false starts, 0 held, 2 late, 0 dropped'

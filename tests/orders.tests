@@ -418,3 +418,23 @@ test "a stray position that keeps coming back stops the fixes" {
   rest = "P11 P12 P999999 P13 P14 P999999 P15 P16"
   expect outcome("P10 P999999 {rest}") == ("P10 P999999 [10] {rest} flush [999999]", 6, 0)
 }
+
+test "a position inside a correction gets a fix if the correction is damaged or cut by a pause" {
+  offset = Offset { east_cm: 1, north_cm: 1 }
+  station_data = frames("P900")
+  body: Body = :correction(Correction { offset, station_data })
+  relay = wiresort.encode(Message { tick: 500, body })
+  (before, after) = (frames("P500") + relay[..relay.size - 1], frames("P501 P502 P503"))
+
+  var damaged = Sorter.new()
+  expect in_bursts(edit damaged, [before + after])
+    == "P500 P900 [500] P501 P502 P503 [900] flush [503 in run 1]"
+  expect damaged.late_messages() == 2 and damaged.counts().noise_bytes == 15
+
+  rest = concat([relay.last_items(1), after])
+  var paused = Sorter.new(), intact = Sorter.new()
+  expect in_bursts(edit paused, [before, rest])
+    == "P500 Q P900 [500] P501 P502 P503 [900] flush [503 in run 1]"
+  expect in_bursts(edit intact, [before + rest])
+    == "P500 C500 P501 [500 C:1] P502 [501] P503 [502] flush [503]"
+}
