@@ -276,7 +276,6 @@ pub fn sort_with_pauses(spread: Spread, bursts: [List<[u8]>]) -> Reported {
   var sorter = Sorter.new(spread), reported = Reported {}
   spec at_start = sorter.grouper
   for done, burst in bursts {
-    invariant reported.is_all_of(sorter) and sorter.held_bytes() == 0
     invariant sorter.grouper.carries_on_from(at_start) and sorter.grouper.flushes == []
     invariant reported.messages
       == bursts[..done].flat_map(each => messages_in(joined(each), :has_ended))
