@@ -194,4 +194,5 @@ Those have a spread of 0. With a spread of 20, the streams that keep the most fi
 - That the spreads are just those from 0 to 20.
 - That a flipped bit in a frame makes it a false start, and that a frame which lost its end isn't completed by the next one. Those are tried on samples. About one cut in four billion is completed, as in the example under Limits.
 - The exact count of false starts, the reason that `encode` gives for a refusal, and a fix's `east_cm()` and `north_cm()`.
+- That a separate program which adds the package can be released. test/releases.sh releases the example above and programs in callers/, which make every call from every callback, with and without a claim of their own. It also fails if any guard here comes to rest on a claim.
 - The built program as a whole, on a day of simulated tours, with and without a reset after each.
