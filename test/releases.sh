@@ -37,3 +37,6 @@ tick 7 is at 1200, -300
   release 'every call' "$extra" < callers/every_call.stet
   expect_same "$(stet run callers/station.stet | run | grep -c '^relayed')" 8
 done
+
+release 'claims about a grouper' < callers/own_claims.stet
+expect_same "$(run)" 'a fix for tick 10'
