@@ -1,71 +1,7 @@
 // What comes of messages in various orders, from a Sorter and from a Grouper that's used alone.
 
-import wiresort { Body, Correction, Event, Fix, Grouper, Message, Offset, Position, Sorter, Spread }
-
-// P10 is a position for tick 10, and S10 is its SAT sentence. C10 is its correction of 1 cm each
-// way, and C10:3 is one of 3 cm.
-fn message_for(word: Str) -> Message {
-  (tick, cm) = word[1..].cut(':')
-  size = i16(number(cm else "1"))
-  offset = Offset { east_cm: size, north_cm: size }
-  body: Body = match word[0] {
-    'P' => :position(Position { east_cm: 100, north_cm: 200, speed_cm_per_s: 800 })
-    'C' => :correction(Correction { offset, station_data: [] })
-    'S' => :sentence("SAT,9,120")
-    else => panic("{word} isn't a message")
-  }
-
-  Message { tick: u32(number(tick)), body }
-}
-
-fn number(digits: Str) -> Int { digits.to_int() else panic("{digits} isn't a number") }
-
-// [10 C:3 S] is a fix for tick 10 that's corrected by 3 cm, and has its SAT sentence.
-fn label(fix: Fix) -> Text {
-  var text = "{fix.tick}"
-  if fix.offset is not none { text.add(" C:{fix.east_cm() - 100}") }
-  if fix.quality is not none { text.add(" S") }
-  if fix.run > 0 { text.add(" in run {fix.run}") }
-  "[{text}]"
-}
-
-fn note(event: Event, word: Str, edit log: List<Text>) {
-  log.push(match event {
-    :message(found) => if found == message_for(word) { word } else { "not {word}" }
-    :fix(ready) => label(ready)
-  })
-}
-
-// Sends the words' messages and then flushes. Returns the words with each fix in its place among
-// them, how many messages were late, and how many parts were dropped. R is a reset, and Q is
-// a pause, which a grouper has no need of.
-fn outcome(script: Str, spread: Spread? = none) -> (Text, Int, Int) {
-  var sorter = if spread is some(given) { Sorter.new(given) } else { Sorter.new() }
-  var grouper = if spread is some(given) { Grouper.new(given) } else { Grouper.new() }
-  var sorted = List<Text>(), grouped = List<Text>()
-  for word in "{script} flush".words() {
-    grouped.push(word)
-    if word == "flush" {
-      sorted.push(word)
-      sorter.flush(event => note(event, word, edit sorted))
-      grouper.flush(fix => grouped.push(label(fix)))
-    } else if word == "Q" {
-      sorted.push(word)
-      sorter.pause(event => note(event, word, edit sorted))
-    } else if word == "R" {
-      sorted.push(word)
-      sorter.reset(event => note(event, word, edit sorted))
-      grouper.reset(fix => grouped.push(label(fix)))
-    } else {
-      sorter.push(wiresort.encode(message_for(word)), event => note(event, word, edit sorted))
-      grouper.add(message_for(word), fix => grouped.push(label(fix)))
-    }
-  }
-
-  expect sorted == grouped and sorter.late_messages() == grouper.late_messages
-  expect sorter.dropped_parts() == grouper.dropped_parts
-  (sorted.join(" "), sorter.late_messages(), sorter.dropped_parts())
-}
+import wiresort { Spread }
+import ./steps { outcome }
 
 test "corrections that come a tick early, before the position, cost no fix" {
   expect outcome("C11 P10 S10 C12 P11 S11 C13 P12 S12")
@@ -98,8 +34,8 @@ test "a stray sentence from the far future costs no fix" {
 }
 
 test "a waiting part gives way to one of its kind with another tick, but not with the same" {
-  expect outcome("C20:1 C20:2 S21 S20 P20 C22:3 C21:4 P21 P22")
-    == ("C20:1 C20:2 S21 S20 P20 [20 C:1 S] C22:3 C21:4 P21 P22 [21 C:4] flush [22]", 0, 2)
+  expect outcome("C20 C20:2 S21 S20 P20 C22:3 C21:4 P21 P22")
+    == ("C20 C20:2 S21 S20 P20 [20 C:1 S] C22:3 C21:4 P21 P22 [21 C:4] flush [22]", 0, 2)
 }
 
 test "a position that begins a tick drops the waiting parts of other ticks" {
@@ -199,8 +135,8 @@ test "a spread of 3 lets corrections run three ticks ahead, and one of 2 drops t
 }
 
 test "a repeat of a waiting part isn't counted, and a new one replaces the lowest tick's" {
-  expect outcome("C21:1 C20:2 C21:3 C22:4 P20 P21 P22", spread: 1)
-    == ("C21:1 C20:2 C21:3 C22:4 P20 P21 P22 [20] flush [21 C:1] [22]", 0, 2)
+  expect outcome("C21 C20:2 C21:3 C22:4 P20 P21 P22", spread: 1)
+    == ("C21 C20:2 C21:3 C22:4 P20 P21 P22 [20] flush [21 C:1] [22]", 0, 2)
 }
 
 test "a part that has no room replaces the lowest tick's, even if its own is lower still" {
@@ -306,21 +242,12 @@ test "a reset breaks a row of late positions, and a later restart is still found
 }
 
 test "a message that a reset cuts in two is noise" {
-  (words, cut) = ("P10 C10 S10".words().list(), wiresort.encode(message_for("P11")))
-  var sorter = Sorter.new(), log = List<Text>()
-  for word in words {
-    sorter.push(wiresort.encode(message_for(word)), event => note(event, word, edit log))
-  }
-
-  sorter.push(cut[..10], event => note(event, "P11", edit log))
-  sorter.reset(event => note(event, "P11", edit log))
-  sorter.push(cut[10..], event => note(event, "P11", edit log))
-  sorter.push(wiresort.encode(message_for("P1")), event => note(event, "P1", edit log))
-  log.push("flush")
-  sorter.flush(event => note(event, "P1", edit log))
-  expect log.join(" ") == "P10 C10 S10 [10 C:1 S] P1 flush [1 in run 1]"
-  expect sorter.counts().messages == 4 and sorter.counts().noise_bytes == 20
-  expect sorter.late_messages() == 0 and sorter.dropped_parts() == 0
+  expect outcome("P10 C10 S10 P11@..10 R P11@10.. P1")
+    == (
+      "P10 C10 S10 [10 C:1 S] (P11@..10) R (P11@10..) P1 flush [1 in run 1]; 20 noise, 1 false start",
+      0,
+      0,
+    )
 }
 
 test "a reset reports the held fixes, so that no later part can join them" {
@@ -353,56 +280,16 @@ test "a pause drops no waiting part, and doesn't break a row of late positions" 
   expect outcome("P500 Q P1 Q P2 Q P3") == ("P500 Q P1 Q P2 Q P3 [500] flush [3 in run 1]", 2, 0)
 }
 
-fn frames(script: Str) -> List<u8> {
-  script.words().map(word => wiresort.encode(message_for(word))).join([])
-}
-
-fn word_for(event: Event) -> Text {
-  match event {
-    :message(found) => match found.body {
-      :position(_) => "P{found.tick}"
-      :correction(_) => "C{found.tick}"
-      :sentence(_) => "S{found.tick}"
-    }
-    :fix(ready) => label(ready)
-  }
-}
-
-// Pushes each burst of bytes, with a pause between one and the next, and then flushes. Returns the
-// events, with each pause and the flush just before those that it reported.
-fn in_bursts(edit sorter: Sorter, bursts: [List<u8>]) -> Text {
-  var log = List<Text>()
-  for at, burst in bursts {
-    if at > 0 {
-      log.push("Q")
-      sorter.pause(event => log.push(word_for(event)))
-      expect sorter.held_bytes() == 0
-    }
-
-    sorter.push(burst, event => log.push(word_for(event)))
-  }
-
-  log.push("flush")
-  sorter.flush(event => log.push(word_for(event)))
-  log.join(" ")
-}
-
 test "the messages that a pause frees join and release fixes as usual" {
-  false_start: List<u8> = [0x25, 0xf0, 0x03]
-  var sorter = Sorter.new(spread: 3)
-  bursts = [false_start + frames("P10 S10"), false_start + frames("P11 C10"), []]
-  expect in_bursts(edit sorter, bursts) == "Q P10 S10 Q P11 C10 [10 C:1 S] flush [11]"
-  expect sorter.counts().noise_bytes == 6
-  expect sorter.late_messages() == 0 and sorter.dropped_parts() == 0
+  ending = "Q P11 C10 [10 C:1 S] flush [11]; 6 noise, 2 false starts"
+  expect outcome("X+P10+S10 Q X+P11+C10 Q", spread: 3)
+    == ("(X+P10+S10) Q P10 S10 (X+P11+C10) {ending}", 0, 0)
 }
 
 test "a message that a pause cuts in two is noise" {
-  cut = frames("P11")
-  var sorter = Sorter.new(spread: 1)
-  bursts = [frames("C10"), concat([frames("P10"), cut[..10]]), concat([cut[10..], frames("S10")])]
-  expect in_bursts(edit sorter, bursts) == "C10 Q P10 Q S10 [10 C:1 S] flush"
-  expect sorter.counts().messages == 3 and sorter.counts().noise_bytes == 20
-  expect sorter.late_messages() == 0 and sorter.dropped_parts() == 0
+  ending = "S10 [10 C:1 S] flush; 20 noise, 1 false start"
+  expect outcome("C10 Q P10+P11@..10 Q P11@10..+S10", spread: 1)
+    == ("C10 Q (P10+P11@..10) P10 Q (P11@10..+S10) {ending}", 0, 0)
 }
 
 test "no fix comes until three late positions rise in a row, the ticks catch up, or a reset" {
@@ -419,22 +306,22 @@ test "a stray position that keeps coming back stops the fixes" {
   expect outcome("P10 P999999 {rest}") == ("P10 P999999 [10] {rest} flush [999999]", 6, 0)
 }
 
+// C500=P900 has 36 bytes, so its first 35 are a damaged correction.
 test "a position inside a correction gets a fix if the correction is damaged or cut by a pause" {
-  offset = Offset { east_cm: 1, north_cm: 1 }
-  station_data = frames("P900")
-  body: Body = :correction(Correction { offset, station_data })
-  relay = wiresort.encode(Message { tick: 500, body })
-  (before, after) = (frames("P500") + relay[..relay.size - 1], frames("P501 P502 P503"))
+  ending = "P501 P502 P503 [900] flush [503 in run 1]"
+  expect outcome("P500 C500=P900@..35 P501 P502 P503")
+    == ("P500 (C500=P900@..35) (P501) P900 [500] {ending}; 15 noise, 1 false start", 2, 0)
+  expect outcome("P500 C500=P900@..35 Q C500=P900@35.. P501 P502 P503")
+    == (
+      "P500 (C500=P900@..35) Q P900 [500] (C500=P900@35..) {ending}; 16 noise, 1 false start",
+      2,
+      0,
+    )
 
-  var damaged = Sorter.new()
-  expect in_bursts(edit damaged, [before + after])
-    == "P500 P900 [500] P501 P502 P503 [900] flush [503 in run 1]"
-  expect damaged.late_messages() == 2 and damaged.counts().noise_bytes == 15
+  damaged = "P500+C500=P900@..35+P501+P502+P503"
+  expect outcome(damaged) == ("({damaged}) P500 P900 [500] {ending}; 15 noise, 1 false start", 2, 0)
 
-  rest = concat([relay.last_items(1), after])
-  var paused = Sorter.new(), intact = Sorter.new()
-  expect in_bursts(edit paused, [before, rest])
-    == "P500 Q P900 [500] P501 P502 P503 [900] flush [503 in run 1]"
-  expect in_bursts(edit intact, [before + rest])
-    == "P500 C500 P501 [500 C:1] P502 [501] P503 [502] flush [503]"
+  intact = "P500+C500=P900+P501+P502+P503"
+  expect outcome(intact)
+    == ("({intact}) P500 C500=P900 P501 [500 C:1] P502 [501] P503 [502] flush [503]", 0, 0)
 }
