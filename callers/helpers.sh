@@ -20,10 +20,13 @@ in_box stet new . tool empty
 echo '  may read stdin' >> "$box/package.stet"
 in_box stet add "$package" bus/wiresort
 
+# Has the code on standard input import the package by the name that it was added under.
+as_a_user() { sed 's|^import wiresort|import bus/wiresort|'; }
+
 # Releases the program on standard input. The arguments are its name, and any code to add to it.
 release() {
   echo "releasing $1${2:+, with more code}"
-  sed 's|^import wiresort|import bus/wiresort|' > "$box/src/main.stet"
+  as_a_user > "$box/src/main.stet"
   echo "${2:-}" >> "$box/src/main.stet"
   in_box stet release
 }

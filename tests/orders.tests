@@ -268,11 +268,15 @@ test "corrections that run two behind are used, though the wire falls quiet afte
 }
 
 test "a pause keeps the fixes held, where a flush would make their corrections late" {
-  script = "P10 S10 Q P11 S11 C10 Q P12 S12 C11 Q"
-  expect outcome(script, spread: 3)
+  expect outcome("P10 S10 Q P11 S11 C10 Q P12 S12 C11 Q", spread: 3)
     == ("P10 S10 Q P11 S11 C10 [10 C:1 S] Q P12 S12 C11 [11 C:1 S] Q flush [12 S]", 0, 0)
-  expect outcome(script.replace("Q", "flush"), spread: 3)
+  expect outcome("P10 S10 flush P11 S11 C10 flush P12 S12 C11 flush", spread: 3)
     == ("P10 S10 flush [10 S] P11 S11 C10 flush [11 S] P12 S12 C11 flush [12 S] flush", 2, 0)
+}
+
+test "what a pause leaves held and waiting is still there for a reset" {
+  expect outcome("P500 C501 Q R P1", spread: 2)
+    == ("P500 C501 Q R [500] P1 flush [1 in run 1]", 0, 1)
 }
 
 test "a pause drops no waiting part, and doesn't break a row of late positions" {
@@ -284,12 +288,16 @@ test "the messages that a pause frees join and release fixes as usual" {
   ending = "Q P11 C10 [10 C:1 S] flush [11]; 6 noise, 2 false starts"
   expect outcome("X+P10+S10 Q X+P11+C10 Q", spread: 3)
     == ("(X+P10+S10) Q P10 S10 (X+P11+C10) {ending}", 0, 0)
+  expect outcome("X P10 S10 Q X P11 C10 Q", spread: 3)
+    == ("(X) (P10) (S10) Q P10 S10 (X) (P11) (C10) {ending}", 0, 0)
 }
 
 test "a message that a pause cuts in two is noise" {
   ending = "S10 [10 C:1 S] flush; 20 noise, 1 false start"
   expect outcome("C10 Q P10+P11@..10 Q P11@10..+S10", spread: 1)
     == ("C10 Q (P10+P11@..10) P10 Q (P11@10..+S10) {ending}", 0, 0)
+  expect outcome("C10 Q P10 P11@..10 Q P11@10.. S10", spread: 1)
+    == ("C10 Q P10 (P11@..10) Q (P11@10..) {ending}", 0, 0)
 }
 
 test "no fix comes until three late positions rise in a row, the ticks catch up, or a reset" {
@@ -302,8 +310,8 @@ test "no fix comes until three late positions rise in a row, the ticks catch up,
 }
 
 test "a stray position that keeps coming back stops the fixes" {
-  rest = "P11 P12 P999999 P13 P14 P999999 P15 P16"
-  expect outcome("P10 P999999 {rest}") == ("P10 P999999 [10] {rest} flush [999999]", 6, 0)
+  expect outcome("P10 P999999 P11 P12 P999999 P13 P14 P999999 P15 P16")
+    == ("P10 P999999 [10] P11 P12 P999999 P13 P14 P999999 P15 P16 flush [999999]", 6, 0)
 }
 
 // C500=P900 has 36 bytes, so its first 35 are a damaged correction.
