@@ -51,6 +51,17 @@ test "text that a sentence can't hold is refused" {
   expect encode(sentence(42, each("ab*", "ab\r\n", "abé"))) fails :bad_character(2)
 }
 
+fn refusal(message: Message) -> Text {
+  _ = encode(message) catch problem { return "{problem}" }
+  "it was encoded"
+}
+
+test "a refusal says what's wrong" {
+  expect refusal(sentence(42, "ab*")) == "byte 2 of the text is a * or isn't printable ASCII"
+  expect refusal(sentence(42, "*".repeat(101))) == "a sentence's text can't be over 100 bytes"
+  expect refusal(correction(42, "x".repeat(1009))) == "station data can't be over 1008 bytes"
+}
+
 test "a frame is undecided until its last byte" {
   for message in one_of_each() {
     frame = encode(message)

@@ -28,6 +28,12 @@ test "the messages that a pause frees join and release fixes as usual" {
     == ("(X) (P10) (S10) Q P10 S10 (X) (P11) (C10) {ending}", 0, 0)
 }
 
+test "the positions that a pause frees can show a restart" {
+  before = "P500 C501 (X) (P1) (P2) (P3) 63 held"
+  expect outcome("P500 C501 X P1 P2 P3 held? Q C3 S3", spread: 2)
+    == ("{before} Q P1 P2 P3 [500] C3 S3 [3 C:1 S in run 1] flush; 3 noise, 1 false start", 2, 1)
+}
+
 test "a message that a pause cuts in two is noise" {
   ending = "S10 [10 C:1 S] flush; 20 noise, 1 false start"
   expect outcome("C10 Q P10+P11@..10 Q P11@10..+S10", spread: 1)

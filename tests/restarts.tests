@@ -27,6 +27,15 @@ test "a restart that goes back only a few ticks can join messages from both side
     == ("P12 C13 P9 P10 P11 [12] P13 flush [11 in run 1] [13 C:1 in run 1]", 2, 0)
 }
 
+test "a tick count that wraps is a restart, and the parts before it's seen are late" {
+  expect outcome("P4294967295 C0 P0 C1 P1 C2 P2 S2 P3 C3", spread: 2)
+    == (
+      "P4294967295 C0 P0 C1 P1 C2 P2 [4294967295] S2 P3 C3 flush [2 S in run 1] [3 C:1 in run 1]",
+      5,
+      0,
+    )
+}
+
 test "no fix comes until three late positions rise in a row, the ticks catch up, or a reset" {
   swapped = "P5000 " + List.filled_by(4000, at => "P{at ^ 1}").join(" ")
   expect outcome(swapped) == ("{swapped} flush [5000]", 4000, 0)
@@ -48,4 +57,14 @@ test "a stray sentence from the far future costs no fix" {
       0,
       1,
     )
+}
+
+test "a stray part from the far future releases every held fix" {
+  expect outcome("P10 P11 P12 C999999 C10 C11 C12", spread: 20)
+    == ("P10 P11 P12 C999999 [10] [11] [12] C10 C11 C12 flush", 3, 0)
+}
+
+test "a stray part from the far future replaces a good one, if there's no room to wait" {
+  expect outcome("P9 C10 C11 C12 C13 C900 P10", spread: 3)
+    == ("P9 C10 C11 C12 C13 [9] C900 P10 flush [10]", 0, 2)
 }
