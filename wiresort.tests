@@ -1,7 +1,8 @@
 import random
 import ./src/plain_grouper
 import ./src/plain_scanner
-import ./src/samples { correction, erratic_inputs, erratic_stints, position, sentence }
+import ./src/samples { correction, erratic_steps, position, sentence, with_pauses, with_resets }
+import ./tests/steps { Step, frame_of, sort }
 
 fn label(event: Event) -> Text {
   match event {
@@ -96,58 +97,32 @@ test "each fix has exactly the parts of its own tick that were sent intact" (see
   expect fixes == expected
 }
 
+// The same step for a sorter, whose frame may be cut short.
+fn on_the_wire(step: Step<Message>, edit rng: random.Rng) -> Step<List<u8>> {
+  match step {
+    :give(outgoing) => {
+      var wire = List<u8>()
+      _ = send(outgoing, edit wire, edit rng)
+      :give(wire)
+    }
+    :pause => :pause
+    :flush => :flush
+    :reset => :reset
+  }
+}
+
 // An event that can be kept, with its message as a frame.
 type Kept = frame(List<u8>) | fix(Fix)
 
-fn kept(event: Event) -> Kept {
-  match event {
-    :message(found) => :frame(encode(found) catch _ { panic("a reported message has a frame") })
-    :fix(ready) => :fix(ready)
-  }
-}
-
-// Each message, and then the fixes that it released. A none is a flush.
-fn in_order(arrived: [Message?], released: [List<Fix>]) -> List<Kept> {
+// Returns what's reported for a step.
+fn Sorter.after(edit self, step: Step<List<u8>>) -> List<Kept> {
   var events = List<Kept>()
-  for at, input in arrived {
-    if input is some(found) { events.push(:frame(encode(found))) }
-    for ready in released[at] { events.push(:fix(ready)) }
-  }
+  sort(step, edit self, event => events.push(match event {
+    :message(found) => :frame(frame_of(found))
+    :fix(ready) => :fix(ready)
+  }))
 
   events
-}
-
-test "each fix follows the message or flush that it's due at, whatever ticks do" (seed: u64) {
-  spread: Spread = each(0, 2, 20)
-  var rng = random.new(seed)
-
-  // Some messages are cut short, and can hold up those after them until the next flush.
-  var wires: List<List<u8>> = [[]], arrived = List<Message?>()
-  for input in erratic_inputs(edit rng, spread) {
-    if input is some(outgoing) {
-      if send(outgoing, edit wires[wires.size - 1], edit rng) { arrived.push(outgoing) }
-    } else {
-      wires.push([])
-      arrived.push(none)
-    }
-  }
-
-  arrived.push(none)
-  plain = plain_grouper.group(arrived, spread)
-  expected = in_order(arrived, plain.ready)
-
-  var sorter = Sorter.new(spread), events = List<Kept>()
-  for wire in wires {
-    for chunk in wire.chunks(1 + rng.below(100)) {
-      sorter.push(chunk, event => events.push(kept(event)))
-      if rng.chance(0.2) { sorter.push([], event => events.push(kept(event))) }
-    }
-
-    sorter.flush(event => events.push(kept(event)))
-  }
-
-  expect events == expected and sorter.late_messages() == plain.late_messages
-  expect sorter.dropped_parts() == plain.dropped_parts
 }
 
 fn Sorter.all_counts(self) -> List<Int> {
@@ -155,50 +130,65 @@ fn Sorter.all_counts(self) -> List<Int> {
   [messages, message_bytes, noise_bytes, false_starts, @late_messages(), @dropped_parts()]
 }
 
-// Pushes a chunk, or flushes if it's none, and returns what's reported.
-fn Sorter.given(edit self, chunk: [u8]?) -> List<Kept> {
-  var events = List<Kept>()
-  if chunk is some(bytes) {
-    @push(bytes, event => events.push(kept(event)))
-  } else {
-    @flush(event => events.push(kept(event)))
+// Each message that arrived should be followed by the fixes that the plain grouper releases for it.
+fn Sorter.expect_plain_grouping(self, events: [Kept], arrived: [Step<Message>], spread: Spread) {
+  plain = plain_grouper.group(arrived, spread)
+  var expected = List<Kept>()
+  for at, step in arrived {
+    if step is :give(found) { expected.push(:frame(encode(found))) }
+    for ready in plain.ready[at] { expected.push(:fix(ready)) }
   }
 
-  events
+  expect events == expected
+  expect @late_messages() == plain.late_messages and @dropped_parts() == plain.dropped_parts
 }
 
-test "a reset reports what a flush would, and then a sorter acts as a new one" (seed: u64) {
+test "each fix follows the message or call that it's due at, whatever ticks do" (seed: u64) {
   spread: Spread = each(0, 2, 20)
-  var rng = random.new(seed), sorter = Sorter.new(spread), wire = List<u8>(), next_run = 0
-  for stint in erratic_stints(edit rng, spread) {
-    (first_run, earlier_counts) = (next_run, sorter.all_counts())
-    var fresh = Sorter.new(spread)
-    for at, input in stint + [none] {
-      // A chunk can end inside a frame, whose rest then comes after the flush or the reset.
-      if input is some(outgoing) { _ = send(outgoing, edit wire, edit rng) }
-      rest = wire.split_off(max(0, wire.size - rng.below(30)))
-      chunk = replace(edit wire, rest)
-      var expected = fresh.given(chunk), events = sorter.given(chunk)
-      if input is none { expected.append(fresh.given(none)) }
-      if at == stint.size {
-        sorter.reset(event => events.push(kept(event)))
-      } else {
-        if input is none { events.append(sorter.given(none)) }
-        for index, count in sorter.all_counts() {
-          expect count == earlier_counts[index] + fresh.all_counts()[index]
-        }
-      }
+  var rng = random.new(seed), steps = erratic_steps(edit rng, spread) + [:flush]
+  if each(false, true) { steps = with_pauses(with_resets(steps, edit rng), edit rng) }
 
-      for edit event in expected {
-        if edit event is :fix(ready) {
-          ready.run += first_run
-          next_run = ready.run + 1
-        }
-      }
-
-      expect events == expected and sorter.held_bytes() == fresh.held_bytes()
+  var sorter = Sorter.new(spread), events = List<Kept>()
+  var wire = List<u8>(), arrived = List<Step<Message>>()
+  for step in steps {
+    // Some messages are cut short, and can hold up those after them until the next call.
+    if step is :give(outgoing) {
+      if send(outgoing, edit wire, edit rng) { arrived.push(step) }
+      continue
     }
+
+    for chunk in wire.chunks(1 + rng.below(100)) {
+      events.append(sorter.after(:give(chunk)))
+      if rng.chance(0.2) { events.append(sorter.after(:give([]))) }
+    }
+
+    wire.clear()
+    events.append(sorter.after(on_the_wire(step, edit rng)))
+    arrived.push(step)
   }
+
+  sorter.expect_plain_grouping(events, arrived, spread)
+}
+
+test "pauses at any byte each end a stream, and all the messages are grouped as one" (seed: u64) {
+  spread: Spread = each(0, 2, 20)
+  var rng = random.new(seed), wire = List<u8>()
+  for step in erratic_steps(edit rng, spread) {
+    if step is :give(outgoing) { _ = send(outgoing, edit wire, edit rng) }
+  }
+
+  var sorter = Sorter.new(spread), events = List<Kept>(), arrived = List<Step<Message>>(), noise = 0
+  for burst in wire.chunks(1 + rng.below(200)) {
+    events.append(sorter.after(:give(burst)))
+    events.append(sorter.after(:pause))
+    reading = plain_scanner.read_stream(burst)
+    for found in reading.messages { arrived.push(:give(found)) }
+    noise += reading.noise.size
+    expect sorter.held_bytes() == 0 and sorter.counts().noise_bytes == noise
+  }
+
+  events.append(sorter.after(:flush))
+  sorter.expect_plain_grouping(events, arrived + [:flush], spread)
 }
 
 test "a pause between messages frees those that were held up, and changes nothing else" (
@@ -206,54 +196,61 @@ test "a pause between messages frees those that were held up, and changes nothin
 ) {
   spread: Spread = each(0, 2, 20)
   var rng = random.new(seed), sorter = Sorter.new(spread), unpaused = Sorter.new(spread)
-  pause_rate = [0.1, 1.0][rng.below(2)]
-  for stint in erratic_stints(edit rng, spread) {
-    var events = List<Kept>(), expected = List<Kept>()
-    for input in stint {
-      // A message that's cut short is a false start, which can hold up those after it.
-      var wire = List<u8>()
-      if input is some(outgoing) { _ = send(outgoing, edit wire, edit rng) }
-      chunk: [u8]? = if input is none { none } else { wire[..] }
-      events.append(sorter.given(chunk))
-      expected.append(unpaused.given(chunk))
-      if not rng.chance(pause_rate) { continue }
-      sorter.pause(event => events.push(kept(event)))
-
+  var events = List<Kept>(), expected = List<Kept>()
+  for drawn in with_pauses(with_resets(erratic_steps(edit rng, spread), edit rng), edit rng) {
+    // A message that's cut short is a false start, which can hold up those after it.
+    step = on_the_wire(drawn, edit rng)
+    events.append(sorter.after(step))
+    if step is :pause {
       // It's now where the other would be, if enough plain noise came to end every false start.
       var outwaited = copy unpaused
-      expect events == expected + outwaited.given(List.filled(1024, u8(0)))
+      expect events == expected + outwaited.after(:give(List.filled(1024, u8(0))))
       expect sorter.held_bytes() == 0 and outwaited.held_bytes() == 0
       var counts = sorter.all_counts()
       counts[2] += 1024
       expect counts == outwaited.all_counts()
+    } else {
+      expected.append(unpaused.after(step))
     }
 
-    sorter.reset(event => events.push(kept(event)))
-    unpaused.reset(event => expected.push(kept(event)))
-    expect events == expected and sorter.all_counts() == unpaused.all_counts()
+    if step is :reset {
+      expect events == expected and sorter.all_counts() == unpaused.all_counts()
+      events.clear()
+      expected.clear()
+    }
   }
 }
 
-test "pauses at any byte each end a stream, and all the messages are grouped as one" (seed: u64) {
+test "a reset reports what a flush would, and then a sorter acts as a new one" (seed: u64) {
   spread: Spread = each(0, 2, 20)
-  var rng = random.new(seed), wire = List<u8>()
-  for input in erratic_inputs(edit rng, spread) {
-    if input is some(outgoing) { _ = send(outgoing, edit wire, edit rng) }
-  }
+  var rng = random.new(seed), sorter = Sorter.new(spread), fresh = Sorter.new(spread)
+  var wire = List<u8>(), first_run = 0, next_run = 0, earlier_counts = sorter.all_counts()
+  for drawn in with_resets(erratic_steps(edit rng, spread), edit rng) {
+    // A chunk can end inside a frame, whose rest then comes after the flush or the reset.
+    step = on_the_wire(drawn, edit rng)
+    if step is :give(bytes) { wire.extend(bytes) }
+    rest = wire.split_off(max(0, wire.size - rng.below(30)))
+    chunk = replace(edit wire, rest)
+    var expected = fresh.after(:give(chunk)), events = sorter.after(:give(chunk))
+    if step is :flush | :reset {
+      expected.append(fresh.after(:flush))
+      events.append(sorter.after(step))
+    }
 
-  var sorter = Sorter.new(spread), events = List<Kept>(), arrived = List<Message?>(), noise = 0
-  for burst in wire.chunks(1 + rng.below(200)) {
-    events.append(sorter.given(burst))
-    sorter.pause(event => events.push(kept(event)))
-    reading = plain_scanner.read_stream(burst)
-    for found in reading.messages { arrived.push(found) }
-    noise += reading.noise.size
-    expect sorter.held_bytes() == 0 and sorter.counts().noise_bytes == noise
-  }
+    for edit event in expected {
+      if edit event is :fix(ready) {
+        ready.run += first_run
+        next_run = ready.run + 1
+      }
+    }
 
-  events.append(sorter.given(none))
-  arrived.push(none)
-  plain = plain_grouper.group(arrived, spread)
-  expect events == in_order(arrived, plain.ready) and sorter.late_messages() == plain.late_messages
-  expect sorter.dropped_parts() == plain.dropped_parts
+    expect events == expected and sorter.held_bytes() == fresh.held_bytes()
+    if step is :reset {
+      (fresh, first_run, earlier_counts) = (Sorter.new(spread), next_run, sorter.all_counts())
+    }
+
+    for index, count in sorter.all_counts() {
+      expect count == earlier_counts[index] + fresh.all_counts()[index]
+    }
+  }
 }

@@ -1,32 +1,22 @@
 import random
+import ../tests/steps { Step, group }
 import ./message { Position }
 import ./plain_grouper
-import ./samples { correction, erratic_inputs, erratic_stints, position, sentence }
+import ./samples { correction, erratic_steps, messages_among, position, sentence, with_resets }
 
-// Returns the fixes that are reported for a message, or for a flush if it's none.
-fn Grouper.given(edit self, input: Message?) -> List<Fix> {
+// Returns the fixes that are reported for a step.
+fn Grouper.after(edit self, step: Step<Message>) -> List<Fix> {
   var fixes = List<Fix>()
-  if input is some(message) {
-    @add(message, fix => fixes.push(fix))
-  } else {
-    @flush(fix => fixes.push(fix))
-  }
-
+  group(step, edit self, fix => fixes.push(fix))
   fixes
 }
 
-fn Grouper.flushed(edit self) -> List<Fix> { @given(none) }
-
-fn Grouper.given_a_reset(edit self) -> List<Fix> {
-  var fixes = List<Fix>()
-  @reset(fix => fixes.push(fix))
-  fixes
-}
+fn Grouper.given(edit self, message: Message) -> List<Fix> { @after(:give(message)) }
 
 fn fixes_of(messages: [Message]) -> List<Fix> {
   var grouper = Grouper.new()
   fixes = messages.flat_map(message => grouper.given(message))
-  fixes + grouper.flushed()
+  fixes + grouper.after(:flush)
 }
 
 fn ticks_of(fixes: [Fix]) -> List<Tick> { fixes.map(fix => fix.tick) }
@@ -44,7 +34,7 @@ test "a fix is ready as soon as it has all three parts, in any order" {
   ready = grouper.given(parts[0])
   fix = try ready.first()
   expect ticks_of(ready) == [7] and fix.east_cm() == 970 and fix.quality?.satellites == 9
-  expect grouper.flushed().is_empty()
+  expect grouper.after(:flush).is_empty()
 }
 
 test "a correction is never lent to the tick before or after" {
@@ -61,20 +51,20 @@ test "any sentence with a later tick closes the tick before" {
 test "parts that come after their tick is closed are counted as late" {
   var grouper = Grouper.new()
   _ = grouper.given(position(5))
-  expect ticks_of(grouper.flushed()) == [5]
+  expect ticks_of(grouper.after(:flush)) == [5]
   for message in [position(5), correction(5, []), position(4), sentence(5, "LOG,hello")] {
     expect grouper.given(message).is_empty()
   }
 
-  expect grouper.late_messages == 3 and grouper.flushed().is_empty()
+  expect grouper.late_messages == 3 and grouper.after(:flush).is_empty()
 }
 
 test "a flush leaves a part waiting for its position" {
   var grouper = Grouper.new()
   _ = grouper.given(correction(5, []))
-  expect grouper.flushed().is_empty()
+  expect grouper.after(:flush).is_empty()
   _ = grouper.given(position(5))
-  expect grouper.flushed().map(fix => fix.east_cm()) == [970]
+  expect grouper.after(:flush).map(fix => fix.east_cm()) == [970]
 }
 
 test "fixes resume after a restart, a wrap or a stray tick from the far future" {
@@ -108,11 +98,11 @@ test "a late streak outlasts flushes, corrections and sentences, but not a posit
   var grouper = Grouper.new()
   for tick in [u32(10), 1, 2] {
     _ = grouper.given(position(tick))
-    _ = grouper.flushed()
+    _ = grouper.after(:flush)
   }
 
   _ = grouper.given(position(3))
-  expect grouper.flushed().map(fix => fix.run) == [1]
+  expect grouper.after(:flush).map(fix => fix.run) == [1]
 }
 
 // There's no room below the old tick for three rising ones.
@@ -140,15 +130,18 @@ test "every position gets its fix while another kind of message keeps ahead of t
     expect grouper.given(position(u32(tick))).is_empty()
   }
 
-  expect ticks_of(grouper.flushed()) == [49] and grouper.late_messages == 0
+  expect ticks_of(grouper.after(:flush)) == [49] and grouper.late_messages == 0
 }
 
-test "it agrees with the plain grouper, whatever ticks do and whenever it's flushed" (seed: u64) {
+test "it agrees with the plain grouper, whatever ticks do and whenever it's flushed or reset" (
+  seed: u64,
+) {
   spread: Spread = each(0, 1, 2, 5, 20)
   var rng = random.new(seed), grouper = Grouper.new(spread)
-  inputs = erratic_inputs(edit rng, spread)
-  ready = inputs.map(input => grouper.given(input))
-  expect plain_grouper.group(inputs, spread) == plain_grouper.Grouping {
+  var steps = erratic_steps(edit rng, spread)
+  if each(false, true) { steps = with_resets(steps, edit rng) }
+  ready = steps.map(step => grouper.after(step))
+  expect plain_grouper.group(steps, spread) == plain_grouper.Grouping {
     ready,
     late_messages: grouper.late_messages,
     dropped_parts: grouper.dropped_parts,
@@ -158,42 +151,26 @@ test "it agrees with the plain grouper, whatever ticks do and whenever it's flus
 test "a reset reports the held fixes, drops the waiting parts and begins a run" {
   var grouper = Grouper.new(2)
   for message in [position(5), position(6), correction(7, [])] { _ = grouper.given(message) }
-  expect ticks_of(grouper.given_a_reset()) == [5, 6] and grouper.dropped_parts == 1
+  expect ticks_of(grouper.after(:reset)) == [5, 6] and grouper.dropped_parts == 1
 
   tick: Tick = each(0, 6, 7)
   _ = grouper.given(position(tick))
-  expect grouper.flushed().map(fix => (fix.run, fix.tick, fix.east_cm())) == [(1, tick, 1000)]
-}
-
-test "it agrees with the plain grouper, whenever it's reset" (seed: u64) {
-  spread: Spread = each(0, 1, 2, 5, 20)
-  var rng = random.new(seed), grouper = Grouper.new(spread), ready = List<List<Fix>>()
-  stints = erratic_stints(edit rng, spread)
-  for stint in stints {
-    for input in stint { ready.push(grouper.given(input)) }
-    ready.push(grouper.given_a_reset())
-  }
-
-  expect plain_grouper.group_with_resets(stints, spread) == plain_grouper.Grouping {
-    ready,
-    late_messages: grouper.late_messages,
-    dropped_parts: grouper.dropped_parts,
-  }
+  expect grouper.after(:flush).map(fix => (fix.run, fix.tick, fix.east_cm())) == [(1, tick, 1000)]
 }
 
 test "no part, flush or spread changes which positions get a fix, or the run" (seed: u64) {
   spread: Spread = each(0, 1, 5, 20)
   var rng = random.new(seed), grouper = Grouper.new(spread)
-  inputs = erratic_inputs(edit rng, spread) + [none]
-  fixes = inputs.flat_map(input => grouper.given(input))
-  positions = inputs.filter_map(input => input).filter(message => message.body is :position(_))
+  steps = erratic_steps(edit rng, spread) + [:flush]
+  fixes = steps.flat_map(step => grouper.after(step))
+  positions = messages_among(steps).filter(message => message.body is :position(_))
   expect fixes.map(fix => Fix { ..fix, offset: none, quality: none }) == fixes_of(positions)
 }
 
 test "the erratic receiver does restart, and does send complete ticks" {
   var rng = random.new(1), fixes = List<Fix>()
   for _ in 0..20 {
-    fixes.extend(plain_grouper.group(erratic_inputs(edit rng), 0).ready.flat_map(ready => ready))
+    fixes.extend(plain_grouper.group(erratic_steps(edit rng), 0).ready.flat_map(ready => ready))
   }
 
   expect fixes.count(fix => fix.run > 0) > 20
@@ -203,7 +180,7 @@ test "the erratic receiver does restart, and does send complete ticks" {
 test "the erratic receiver does fill the widest spread" {
   var rng = random.new(1), most_at_once = 0, dropped_parts = 0
   for _ in 0..20 {
-    plain = plain_grouper.group(erratic_inputs(edit rng, 20), 20)
+    plain = plain_grouper.group(erratic_steps(edit rng, 20), 20)
     for ready in plain.ready { most_at_once = max(most_at_once, ready.size) }
     dropped_parts += plain.dropped_parts
   }
@@ -212,69 +189,70 @@ test "the erratic receiver does fill the widest spread" {
 }
 
 // Its positions never go back, and no tick is more than the spread below an earlier one. Some ticks
-// have no position, and some have several of each message. A none is a flush.
-fn inputs_within(spread: Spread, edit rng: random.Rng) -> List<Message?> {
-  var inputs = List<Message?>(), highest = Int(spread), newest = 0
+// have no position, and some have several of each message.
+fn steps_within(spread: Spread, edit rng: random.Rng) -> List<Step<Message>> {
+  var steps = List<Step<Message>>(), highest = Int(spread), newest = 0
   flush_rate = [0.0, 0.02][rng.below(2)]
   position_rate = [0.02, 0.3][rng.below(2)]
   for _ in 0..rng.below(300) {
     if rng.chance(0.15) { highest += 1 }
-    if rng.chance(flush_rate) { inputs.push(none) }
+    if rng.chance(flush_rate) { steps.push(:flush) }
     if rng.chance(position_rate) {
       newest = min(highest, max(newest, highest - spread) + rng.below(2))
-      inputs.push(position(u32(newest), i32(rng.below(1000))))
+      steps.push(:give(position(u32(newest), i32(rng.below(1000)))))
     } else {
       tick = u32(highest - rng.below(spread + 1))
-      inputs.push(match rng.below(4) {
+      steps.push(:give(match rng.below(4) {
         0 => sentence(tick, "SAT,12,80")
         1 => sentence(tick, "SAT,4,900")
         else => correction(tick, "", i16(rng.below(1000)))
-      })
+      }))
     }
   }
 
-  inputs + [none]
+  steps + [:flush]
 }
 
 test "within the spread, a fix has its tick's first parts, unless a flush cuts it off" (seed: u64) {
   spread: Spread = each(0, 1, 3, 20)
   var rng = random.new(seed), grouper = Grouper.new(spread)
-  inputs = inputs_within(spread, edit rng)
+  steps = steps_within(spread, edit rng)
   var expected = List<Fix>()
-  for at, input in inputs {
-    message = input else continue
+  for at, step in steps {
+    :give(message) = step else continue
     if message.body is not :position(_) or expected.last()?.tick == message.tick { continue }
-    flush_at = at + try inputs[at..].find_where(later => later is none)
-    expected.push(try plain_fix(inputs[..flush_at].filter_map(sent => sent), message.tick))
+    flush_at = at + try steps[at..].find_where(later => later is :flush)
+    expected.push(try plain_fix(messages_among(steps[..flush_at]), message.tick))
   }
 
-  expect inputs.flat_map(input => grouper.given(input)) == expected
+  expect steps.flat_map(step => grouper.after(step)) == expected
 }
 
-type Step = next_tick | position(i32) | correction(i16) | good_sky | poor_sky | remark | flush
+// What a receiver does whose ticks never go back.
+type Act = next_tick | position(i32) | correction(i16) | good_sky | poor_sky | remark | flush
 
 test "when ticks never go back, each that has a position gets one fix, of its first parts" (
-  steps: List<Step>,
+  acts: List<Act>,
 ) {
   var grouper = Grouper.new(), messages = List<Message>(), fixes = List<Fix>()
   var tick: Tick = 0, late_messages = 0
-  for step in steps + [:flush] {
-    input: Message? = match step {
+  for act in acts + [:flush] {
+    step: Step<Message> = match act {
       :next_tick => {
         tick += 1
         continue
       }
-      :position(east_cm) => position(tick, east_cm)
-      :correction(east_cm) => correction(tick, "", east_cm)
-      :good_sky => sentence(tick, "SAT,12,80")
-      :poor_sky => sentence(tick, "SAT,4,900")
-      :remark => sentence(tick, "LOG,hello")
-      :flush => none
+      :position(east_cm) => :give(position(tick, east_cm))
+      :correction(east_cm) => :give(correction(tick, "", east_cm))
+      :good_sky => :give(sentence(tick, "SAT,12,80"))
+      :poor_sky => :give(sentence(tick, "SAT,4,900"))
+      :remark => :give(sentence(tick, "LOG,hello"))
+      :flush => :flush
     }
 
-    if input is some(message) {
+    if step is :give(message) {
       messages.push(message)
-      if step is not :remark and fixes.any(fix => fix.tick == tick) { late_messages += 1 }
+      if act is not :remark and fixes.any(fix => fix.tick == tick) { late_messages += 1 }
     }
 
     // A fix is due at a flush, at a message for a later tick, or once it's complete.
@@ -283,10 +261,10 @@ test "when ticks never go back, each that has a position gets one fix, of its fi
       if fixes.any(fix => fix.tick == begun) { continue }
       fix = plain_fix(messages, u32(begun)) else continue
       is_complete = fix.offset is not none and fix.quality is not none
-      if input is none or begun < tick or is_complete { due.push(fix) }
+      if step is :flush or begun < tick or is_complete { due.push(fix) }
     }
 
-    ready = grouper.given(input)
+    ready = grouper.after(step)
     expect due.size <= 1 and ready == due and grouper.late_messages == late_messages
     fixes.extend(due)
   }

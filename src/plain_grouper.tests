@@ -1,43 +1,42 @@
-// A slow model of the grouper, written from NOTES.md. It sees all of its input at once, first cuts
-// that into ticks and then looks for each one's fix, and must share no code with the real one.
+// A slow model of the grouper, written from the rules in README.md and NOTES.md. It sees all of its
+// steps at once, first cuts them into ticks and then looks for each one's fix, and must share no
+// code with the real one.
 
+import ../tests/steps { Step }
 import ./fix { Fix, Quality }
 import ./message { Message, Offset, Position, Tick }
+import ./samples
 
-// `ready` has an item for each input: the fixes that it released.
+// `ready` has an item for each step: the fixes that it released.
 pub data Grouping { ready: List<List<Fix>>, late_messages: Int, dropped_parts: Int }
 
 // The position at `start` begins this tick, which is the newest until the next stretch starts.
 data Stretch { run: Int, tick: Tick, start: Size }
 
-// Each stint is the inputs up to a reset. `ready` has an item for each reset too.
-pub fn group_with_resets(stints: [List<Message?>], spread: Int) -> Grouping {
-  var all = Grouping { ready: [], late_messages: 0, dropped_parts: 0 }, first_run = 0
-  for stint in stints {
-    (alone, still_waiting) = group_and_count_waiting(stint + [none], spread)
+pub fn group(steps: [Step<Message>], spread: Int) -> Grouping {
+  var all = Grouping { ready: [], late_messages: 0, dropped_parts: 0 }, first_run = 0, start = 0
+  for at, step in steps {
+    if step is not :reset and at < steps.size - 1 { continue }
+    (alone, still_waiting) = group_up_to_a_reset(steps[start..at + 1], spread)
     for fixes in alone.ready {
       all.ready.push(fixes.map(fix => Fix { ..fix, run: first_run + fix.run }))
     }
 
     all.late_messages += alone.late_messages
-    all.dropped_parts += alone.dropped_parts + still_waiting
-    if stretches_in(stint).last() is some(last) { first_run += last.run + 1 }
+    all.dropped_parts += alone.dropped_parts + if step is :reset { still_waiting } else { 0 }
+    if stretches_in(steps[start..at]).last() is some(last) { first_run += last.run + 1 }
+    start = at + 1
   }
 
   all
 }
 
-// A none stands for a flush.
-pub fn group(inputs: [Message?], spread: Int) -> Grouping {
-  group_and_count_waiting(inputs, spread).0
-}
-
-// Also returns how many parts are left waiting.
-fn group_and_count_waiting(inputs: [Message?], spread: Int) -> (Grouping, Int) {
-  var ready = List<List<Fix>>.filled(inputs.size, []), not_late = 0, earlier_fix_went_at = 0
-  stretches = stretches_in(inputs)
+// Only the last step can be a reset. Also returns how many parts are left waiting.
+fn group_up_to_a_reset(steps: [Step<Message>], spread: Int) -> (Grouping, Int) {
+  var ready = List<List<Fix>>.filled(steps.size, []), not_late = 0, earlier_fix_went_at = 0
+  stretches = stretches_in(steps)
   var waiting = List<Message>(), dropped_parts = 0
-  var early = parts_among(inputs[..stretches.first()?.start else inputs.size])
+  var early = parts_among(steps[..stretches.first()?.start else steps.size])
   for index, stretch in stretches {
     not_late += early.size
     dropped_parts += make_wait(early, spread, edit waiting)
@@ -46,14 +45,14 @@ fn group_and_count_waiting(inputs: [Message?], spread: Int) -> (Grouping, Int) {
     dropped_parts += waiting.size - parts.size - kept.size
     waiting = kept
 
-    end = stretches.get(index + 1)?.start else inputs.size
-    run_end = stretches.first_where(later => later.run > stretch.run)?.start else inputs.size
-    var went_at = inputs.size
-    for at in stretch.start..inputs.size {
+    end = stretches.get(index + 1)?.start else steps.size
+    run_end = stretches.first_where(later => later.run > stretch.run)?.start else steps.size
+    var went_at = steps.size
+    for at in stretch.start..steps.size {
       is_forced = at == run_end
-        or inputs[at] is none
-        or (inputs[at] is some(next) and Int(next.tick) > Int(stretch.tick) + spread)
-      if inputs[at] is some(message)
+        or steps[at] is :flush | :reset
+        or (steps[at] is :give(next) and Int(next.tick) > Int(stretch.tick) + spread)
+      if steps[at] is :give(message)
           and message.tick == stretch.tick
           and is_part(message)
           and (at < end or message.body is not :position(_)) {
@@ -71,19 +70,19 @@ fn group_and_count_waiting(inputs: [Message?], spread: Int) -> (Grouping, Int) {
     }
 
     earlier_fix_went_at = went_at
-    early = parts_among(inputs[stretch.start..end]).filter(message => message.tick > stretch.tick)
+    early = parts_among(steps[stretch.start..end]).filter(message => message.tick > stretch.tick)
   }
 
   dropped_parts += make_wait(early, spread, edit waiting)
-  late_messages = parts_among(inputs).size - not_late - early.size
+  late_messages = parts_among(steps).size - not_late - early.size
   (Grouping { ready, late_messages, dropped_parts }, waiting.size)
 }
 
 // It only looks at the positions.
-fn stretches_in(inputs: [Message?]) -> List<Stretch> {
+fn stretches_in(steps: [Step<Message>]) -> List<Stretch> {
   var stretches = List<Stretch>(), late_ticks = List<Tick>()
-  for start, input in inputs {
-    message = input else continue
+  for start, step in steps {
+    :give(message) = step else continue
     if message.body is not :position(_) { continue }
     tick = message.tick
     newest = stretches.last() else {
@@ -127,8 +126,8 @@ fn is_same_kind(a: Message, b: Message) -> Bool {
   (a.body is :sentence(_)) == (b.body is :sentence(_))
 }
 
-fn parts_among(inputs: [Message?]) -> List<Message> {
-  inputs.filter_map(input => input).filter(is_part)
+fn parts_among(steps: [Step<Message>]) -> List<Message> {
+  samples.messages_among(steps).filter(is_part)
 }
 
 fn fix_of(stretch: Stretch, parts: [Message]) -> Fix? {

@@ -1,6 +1,7 @@
-// Short ways for tests to make messages.
+// Short ways for tests to make messages, and to draw steps.
 
 import random
+import ../tests/steps { Step }
 import ./message { Correction, Message, Offset, Position, Tick }
 import ./spread { Spread }
 
@@ -15,11 +16,11 @@ pub fn correction(tick: Tick, station_data: [u8], east_cm: i16 = -30) -> Message
   Message { tick, body: :correction(Correction { offset, station_data }) }
 }
 
-// What a receiver might say whose ticks repeat, straggle, run ahead, jump, wrap and start over. A
-// none is where its reader flushes. A wider spread gets ticks that stray further, and fewer
-// flushes, so that it fills up.
-pub fn erratic_inputs(edit rng: random.Rng, spread: Spread = 0) -> List<Message?> {
-  var inputs = List<Message?>(), now: Tick = 0
+// What a receiver might say whose ticks repeat, straggle, run ahead, jump, wrap and start over,
+// with some flushes. A wider spread gets ticks that stray further, and fewer flushes, so that it
+// fills up.
+pub fn erratic_steps(edit rng: random.Rng, spread: Spread = 0) -> List<Step<Message>> {
+  var steps = List<Step<Message>>(), now: Tick = 0
   runs_ahead = rng.chance(0.5)
   for _ in 0..rng.below(150 + 10 * spread) {
     match rng.below(30) {
@@ -35,28 +36,44 @@ pub fn erratic_inputs(edit rng: random.Rng, spread: Spread = 0) -> List<Message?
       else => now
     }
 
-    inputs.push(match rng.below(10) {
-      0..=3 => position(tick, i32(rng.below(1000)))
-      4 | 5 => correction(tick, "$#%", i16(rng.below(1000)))
-      6 => sentence(tick, "SAT,12,80")
-      7 => sentence(tick, "SAT,4,900")
-      8 => sentence(tick, if rng.chance(0.5) { "LOG,hello" } else { "SAT,256,1" })
-      else => if spread > 0 and rng.below(1 + spread) > 0 { continue } else { none }
+    steps.push(match rng.below(10) {
+      0..=3 => :give(position(tick, i32(rng.below(1000))))
+      4 | 5 => :give(correction(tick, "$#%", i16(rng.below(1000))))
+      6 => :give(sentence(tick, "SAT,12,80"))
+      7 => :give(sentence(tick, "SAT,4,900"))
+      8 => :give(sentence(tick, if rng.chance(0.5) { "LOG,hello" } else { "SAT,256,1" }))
+      else => if spread > 0 and rng.below(1 + spread) > 0 { continue } else { :flush }
     })
   }
 
-  inputs
+  steps
 }
 
-// An erratic receiver's inputs, cut into the stints between resets. Many are empty or have no
-// position, and the ticks on the two sides of a reset are often the same or close.
-pub fn erratic_stints(edit rng: random.Rng, spread: Spread) -> List<List<Message?>> {
-  var stints: List<List<Message?>> = [[]]
-  reset_rate = [0.02, 0.3][rng.below(2)]
-  for input in erratic_inputs(edit rng, spread) {
-    while rng.chance(reset_rate) { stints.push([]) }
-    stints[stints.size - 1].push(input)
+// Puts resets among the steps, and one at the end. Many have no position between them, or nothing
+// at all, and the ticks on the two sides of a reset are often the same or close.
+pub fn with_resets(take steps: List<Step<Message>>, edit rng: random.Rng) -> List<Step<Message>> {
+  var mixed = List<Step<Message>>()
+  rate = [0.02, 0.3][rng.below(2)]
+  for step in take steps {
+    while rng.chance(rate) { mixed.push(:reset) }
+    mixed.push(step)
   }
 
-  stints
+  mixed + [:reset]
+}
+
+// Puts a pause after a few of the steps, or after them all.
+pub fn with_pauses(take steps: List<Step<Message>>, edit rng: random.Rng) -> List<Step<Message>> {
+  var mixed = List<Step<Message>>()
+  rate = [0.1, 1.0][rng.below(2)]
+  for step in take steps {
+    mixed.push(step)
+    if rng.chance(rate) { mixed.push(:pause) }
+  }
+
+  mixed
+}
+
+pub fn messages_among(steps: [Step<Message>]) -> List<Message> {
+  steps.filter_map(step => if step is :give(message) { message } else { none })
 }
