@@ -1,67 +1,10 @@
+// A whole sorter on drawn streams, against the slow models and against another sorter.
+
 import random
 import ./src/plain_grouper
 import ./src/plain_scanner
 import ./src/samples { correction, erratic_steps, position, sentence, with_pauses, with_resets }
 import ./tests/steps { Step, frame_of, sort }
-
-fn label(event: Event) -> Text {
-  match event {
-    :message(found) => "message {found.tick}"
-    :fix(ready) => "fix {ready.tick} at {ready.east_cm()}"
-  }
-}
-
-test "a flush groups the messages that it frees, and then closes the last tick" {
-  var sorter = Sorter.new(), events = List<Text>()
-  cut_off = encode(correction(1, "x".repeat(500)))
-  wire = concat([
-    encode(position(1)),
-    cut_off[..40],
-    encode(correction(1, [])),
-    encode(position(2)),
-    encode(position(0)),
-  ])
-
-  sorter.push(wire, event => events.push(label(event)))
-  expect events == ["message 1"] and sorter.held_bytes() == 96
-
-  events.clear()
-  sorter.flush(event => events.push(label(event)))
-  expect events == ["message 1", "message 2", "fix 1 at 970", "message 0", "fix 2 at 1000"]
-  expect sorter.counts()
-    == Counts { messages: 4, message_bytes: 76, noise_bytes: 40, false_starts: 1 }
-  expect sorter.held_bytes() == 0 and sorter.late_messages() == 1
-}
-
-test "a reset groups the messages that a cut frame was hiding, before it starts afresh" {
-  var sorter = Sorter.new(), events = List<Text>()
-  cut_off = encode(correction(1, "x".repeat(500)))
-  hidden = [encode(correction(1, [])), encode(position(2)), encode(correction(3, []))].join([])
-  sorter.push(concat([encode(position(1)), cut_off[..40], hidden]), _ => {})
-
-  sorter.reset(event => events.push(label(event)))
-  expect events == ["message 1", "message 2", "fix 1 at 970", "message 3", "fix 2 at 1000"]
-  expect sorter.held_bytes() == 0 and sorter.dropped_parts() == 1
-  expect sorter.counts()
-    == Counts { messages: 4, message_bytes: 72, noise_bytes: 40, false_starts: 1 }
-
-  events.clear()
-  sorter.push(encode(position(3)), event => events.push(label(event)))
-  sorter.flush(event => events.push(label(event)))
-  expect events == ["message 3", "fix 3 at 1000"]
-}
-
-test "no frame is completed across a reset, wherever that cuts it" {
-  sent = encode(each(position(1), sentence(1, "SAT,9,120"), correction(1, "x".repeat(1008))))
-  for cut in 1..sent.size {
-    var sorter = Sorter.new(), events = List<Text>()
-    sorter.push(sent[..cut], event => events.push(label(event)))
-    sorter.reset(event => events.push(label(event)))
-    sorter.push(sent[cut..], event => events.push(label(event)))
-    sorter.flush(event => events.push(label(event)))
-    expect events.is_empty() and sorter.counts().noise_bytes == sent.size
-  }
-}
 
 // Puts a message on the wire, but sometimes cuts it short. Returns whether it's intact.
 fn send(outgoing: Message, edit wire: List<u8>, edit rng: random.Rng) -> Bool {

@@ -46,3 +46,9 @@ test "a flush reports every held fix, and drops no waiting part" {
   expect outcome("P10 P11 C12 flush C11 P12 S12", spread: 2)
     == ("P10 P11 C12 flush [10] [11] C11 P12 S12 [12 C:1 S] flush", 1, 0)
 }
+
+test "a flush groups the messages that it frees, and then closes the last tick" {
+  wire = "P1+C1=500@..40+C1+P2+P0"
+  expect outcome("{wire} held?")
+    == ("({wire}) P1 96 held flush C1 P2 [1 C:1] P0 [2]; 40 noise, 1 false start", 1, 0)
+}

@@ -67,6 +67,21 @@ test "a reset that comes before the old receiver's last position, or too late, s
   expect outcome("P500 P1 R P2") == ("P500 P1 R [500] P2 flush [2 in run 1]", 1, 0)
 }
 
+test "a reset groups the messages that a cut frame was hiding, before it starts afresh" {
+  wire = "P1+C1=500@..40+C1+P2+C3"
+  expect outcome("{wire} R P3")
+    == ("({wire}) P1 R C1 P2 [1 C:1] C3 [2] P3 flush [3 in run 1]; 40 noise, 1 false start", 0, 1)
+}
+
+test "no frame is completed across a reset, wherever that cuts it" {
+  (word, size) = each(("P1", 20), ("S1", 30), ("C1=1008", 1024))
+  expect outcome("{word}@..{size}").0.starts_with("({word}@..{size}) {word} flush")
+  for cut in 1..size {
+    log = outcome("{word}@..{cut} R {word}@{cut}..").0
+    expect log.starts_with("({word}@..{cut}) R ({word}@{cut}..) flush; {size} noise,")
+  }
+}
+
 test "a message that a reset cuts in two is noise" {
   expect outcome("P10 C10 S10 P11@..10 R P11@10.. P1")
     == (
