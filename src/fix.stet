@@ -22,14 +22,15 @@ pub fn Fix.east_cm(self) -> Int { Int(@measured.east_cm) + (@offset?.east_cm els
 // How far north the receiver is, with the tick's correction applied if there was one.
 pub fn Fix.north_cm(self) -> Int { Int(@measured.north_cm) + (@offset?.north_cm else 0) }
 
-pub type Part = measured(Position) | offset(Offset) | quality(Quality)
+// What a correction or a SAT sentence adds to its tick's fix.
+pub type Part = offset(Offset) | quality(Quality)
 
-// Returns none for a sentence that isn't a well-formed SAT.
+// Returns none for a position, and for a sentence that isn't a well-formed SAT.
 pub fn part_in(message: Message) -> Part? {
   claim every part: Part { (result == part) == carries(message, part) }
 
   match message.body {
-    :position(position) => :measured(position)
+    :position(_) => none
     :correction(correction) => :offset(correction.offset)
     :sentence(text) => :quality(try parse_quality(text))
   }
@@ -48,7 +49,6 @@ fn parse_quality(text: Str) -> Quality? {
 // Whether the message says this. It's what claims hold `part_in` to, so it mustn't call that.
 pub spec fn carries(message: Message, part: Part) -> Bool {
   match part {
-    :measured(measured) => message.body is :position(position) and position == measured
     :offset(offset) => message.body is :correction(correction) and correction.offset == offset
     :quality(quality) => message.body is :sentence(text) and states(text.bytes, quality)
   }

@@ -127,28 +127,29 @@ inline fn Grouper.take_in(edit self, message: Message) {
   spec before = @pending()
   proof promises.held_ticks_rise(fixes, before.fixes, was.run)
   tick = message.tick
-  begins_a_tick =
-    message.body is :position(_) and follow_tick(edit @newest, edit @late_streak, tick)
-  prove @newest.agrees_with(now) and @late_streak.agrees_with(now)
-  is_early = @newest.is_before(tick)
-  match part_in(message) {
-    none => {}
-    some(:measured(measured)) if begins_a_tick => {
+  if message.body is :position(measured) {
+    if follow_tick(edit @newest, edit @late_streak, tick) {
       (offset, offsets_dropped) = @offsets.move_on_to(tick, @spread)
       (quality, qualities_dropped) = @qualities.move_on_to(tick, @spread)
       @dropped_parts = plus(@dropped_parts, offsets_dropped + qualities_dropped)
       @queue.push(Fix { run: @newest.run, tick, measured, offset, quality })
+    } else if tick != @newest.tick or not @queue.has_fix_for(tick) {
+      @late_messages = plus(@late_messages, 1)
     }
-    some(:measured(_)) if tick != @newest.tick => @late_messages = plus(@late_messages, 1)
-    some(:offset(offset)) if is_early => {
-      if @offsets.hold(tick, offset, @spread) { @dropped_parts = plus(@dropped_parts, 1) }
+  } else if part_in(message) is some(part) {
+    if @newest.is_before(tick) {
+      has_replaced_one = match part {
+        :offset(offset) => @offsets.hold(tick, offset, @spread)
+        :quality(quality) => @qualities.hold(tick, quality, @spread)
+      }
+
+      if has_replaced_one { @dropped_parts = plus(@dropped_parts, 1) }
+    } else if not @queue.join(tick, part) {
+      @late_messages = plus(@late_messages, 1)
     }
-    some(:quality(quality)) if is_early => {
-      if @qualities.hold(tick, quality, @spread) { @dropped_parts = plus(@dropped_parts, 1) }
-    }
-    some(part) => if not @queue.join(tick, part) { @late_messages = plus(@late_messages, 1) }
   }
 
+  prove @newest.agrees_with(now) and @late_streak.agrees_with(now)
   spec after = @pending()
   prove rules.takes_in(was, before, message, @spread, after)
   proof promises.fixes_stay_unmixed(heard, first_run, fixes, before, message, @spread, after)

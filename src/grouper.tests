@@ -26,12 +26,12 @@ fn stamps_of(ticks: [Tick]) -> List<(Int, Tick)> {
   fixes_of(ticks.map(tick => position(tick))).map(fix => (fix.run, fix.tick))
 }
 
-test "a fix is ready as soon as it has all three parts, in any order" {
-  var parts: List<Message> = [position(7), correction(7, []), sentence(7, "SAT,9,120")]
+test "a fix is ready as soon as it has its position and both parts, in any order" {
+  var messages: List<Message> = [position(7), correction(7, []), sentence(7, "SAT,9,120")]
   var grouper = Grouper.new()
-  expect grouper.given(parts.remove(each(0..3))).is_empty()
-  expect grouper.given(parts.remove(each(0..2))).is_empty()
-  ready = grouper.given(parts[0])
+  expect grouper.given(messages.remove(each(0..3))).is_empty()
+  expect grouper.given(messages.remove(each(0..2))).is_empty()
+  ready = grouper.given(messages[0])
   fix = try ready.first()
   expect ticks_of(ready) == [7] and fix.east_cm() == 970 and fix.quality?.satellites == 9
   expect grouper.after(:flush).is_empty()
@@ -48,7 +48,7 @@ test "any sentence with a later tick closes the tick before" {
   expect ticks_of(grouper.given(sentence(2, "LOG,tunnel"))) == [1]
 }
 
-test "parts that come after their tick is closed are counted as late" {
+test "positions and parts that come after their tick is closed are counted as late" {
   var grouper = Grouper.new()
   _ = grouper.given(position(5))
   expect ticks_of(grouper.after(:flush)) == [5]

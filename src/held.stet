@@ -49,6 +49,13 @@ pub fn HeldFixes.push(edit self, fix: Fix) {
   @end += 1
 }
 
+pub fn HeldFixes.has_fix_for(self, tick: Tick) -> Bool { @find(tick) is not none }
+
+// It searches from the newest, which is the one that most messages are for.
+inline fn HeldFixes.find(self, tick: Tick) -> Size? {
+  @all().find_last_where(fix => fix.tick == tick)
+}
+
 // Gives a part to its tick's fix, unless that has one of its kind. Returns whether the fix is held.
 pub fn HeldFixes.join(edit self, tick: Tick, part: Part) -> Bool {
   spec before = (old self).all()
@@ -61,10 +68,9 @@ pub fn HeldFixes.join(edit self, tick: Tick, part: Part) -> Bool {
     }
   }
 
-  at = @all().find_last_where(fix => fix.tick == tick) else return false
+  at = @find(tick) else return false
   edit fix = @slots[@first_held + at]
   match part {
-    :measured(_) => {}
     :offset(offset) => fix.offset = fix.offset else offset
     :quality(quality) => fix.quality = fix.quality else quality
   }

@@ -36,13 +36,13 @@ fn group_up_to_a_reset(steps: [Step<Message>], spread: Int) -> (Grouping, Int) {
   var ready = List<List<Fix>>.filled(steps.size, []), not_late = 0, earlier_fix_went_at = 0
   stretches = stretches_in(steps)
   var waiting = List<Message>(), dropped_parts = 0
-  var early = parts_among(steps[..stretches.first()?.start else steps.size])
+  var early = usable_among(steps[..stretches.first()?.start else steps.size])
   for index, stretch in stretches {
     not_late += early.size
     dropped_parts += make_wait(early, spread, edit waiting)
-    var parts = waiting.filter(message => message.tick == stretch.tick)
+    var used = waiting.filter(message => message.tick == stretch.tick)
     kept = waiting.filter(message => 1 <= Int(message.tick) - Int(stretch.tick) <= spread)
-    dropped_parts += waiting.size - parts.size - kept.size
+    dropped_parts += waiting.size - used.size - kept.size
     waiting = kept
 
     end = stretches.get(index + 1)?.start else steps.size
@@ -54,13 +54,13 @@ fn group_up_to_a_reset(steps: [Step<Message>], spread: Int) -> (Grouping, Int) {
         or (steps[at] is :give(next) and Int(next.tick) > Int(stretch.tick) + spread)
       if steps[at] is :give(message)
           and message.tick == stretch.tick
-          and is_part(message)
+          and is_usable(message)
           and (at < end or message.body is not :position(_)) {
-        parts.push(message)
+        used.push(message)
         not_late += 1
       }
 
-      fix = fix_of(stretch, parts) else panic("a stretch starts with its position")
+      fix = fix_of(stretch, used) else panic("a stretch starts with its position")
       is_complete = fix.offset is not none and fix.quality is not none
       if is_forced or (is_complete and earlier_fix_went_at <= at) {
         ready[at].push(fix)
@@ -70,11 +70,11 @@ fn group_up_to_a_reset(steps: [Step<Message>], spread: Int) -> (Grouping, Int) {
     }
 
     earlier_fix_went_at = went_at
-    early = parts_among(steps[stretch.start..end]).filter(message => message.tick > stretch.tick)
+    early = usable_among(steps[stretch.start..end]).filter(message => message.tick > stretch.tick)
   }
 
   dropped_parts += make_wait(early, spread, edit waiting)
-  late_messages = parts_among(steps).size - not_late - early.size
+  late_messages = usable_among(steps).size - not_late - early.size
   (Grouping { ready, late_messages, dropped_parts }, waiting.size)
 }
 
@@ -126,13 +126,13 @@ fn is_same_kind(a: Message, b: Message) -> Bool {
   (a.body is :sentence(_)) == (b.body is :sentence(_))
 }
 
-fn parts_among(steps: [Step<Message>]) -> List<Message> {
-  samples.messages_among(steps).filter(is_part)
+fn usable_among(steps: [Step<Message>]) -> List<Message> {
+  samples.messages_among(steps).filter(is_usable)
 }
 
-fn fix_of(stretch: Stretch, parts: [Message]) -> Fix? {
+fn fix_of(stretch: Stretch, used: [Message]) -> Fix? {
   var measured: Position? = none, offset: Offset? = none, quality: Quality? = none
-  for message in reverse parts {
+  for message in reverse used {
     match message.body {
       :position(place) => measured = place
       :correction(body) => offset = body.offset
@@ -143,7 +143,8 @@ fn fix_of(stretch: Stretch, parts: [Message]) -> Fix? {
   Fix { run: stretch.run, tick: stretch.tick, measured: try measured, offset, quality }
 }
 
-fn is_part(message: Message) -> Bool {
+// Whether it's a position or a part.
+fn is_usable(message: Message) -> Bool {
   :sentence(text) = message.body else return true
   quality_in(text) is not none
 }

@@ -11,7 +11,7 @@ import ./rules { Pending }
 import ./timeline { Timeline, timeline_of }
 import ./waiting { Early }
 
-// Each part of a fix came in a message with that fix's tick.
+// A fix's position and parts each came in a message with that fix's tick.
 pub spec fn no_fix_mixes_ticks(heard: [Message], fixes: [Fix]) -> Bool {
   every fix in fixes { is_unmixed(heard, fix) }
 }
@@ -33,9 +33,15 @@ pub spec fn is_position_in_time(heard: [Message], first_run: Int, at: Int) -> Bo
 }
 
 pub spec fn is_unmixed(heard: [Message], fix: Fix) -> Bool {
-  was_sent(heard, fix.tick, :measured(fix.measured))
+  was_measured(heard, fix)
     and (if fix.offset is some(offset) { was_sent(heard, fix.tick, :offset(offset)) })
     and (if fix.quality is some(quality) { was_sent(heard, fix.tick, :quality(quality)) })
+}
+
+spec fn was_measured(heard: [Message], fix: Fix) -> Bool {
+  any message in heard {
+    message.tick == fix.tick and message.body is :position(position) and position == fix.measured
+  }
 }
 
 spec fn was_sent(heard: [Message], tick: Tick, part: Part) -> Bool {
@@ -120,9 +126,7 @@ pub spec fn has_first_parts(heard: [Message], fix: Fix) -> Bool {
 }
 
 spec fn was_flushed(flushes: [List<Message>], fix: Fix) -> Bool {
-  any heard in flushes {
-    was_sent(heard, fix.tick, :measured(fix.measured)) and has_first_parts(heard, fix)
-  }
+  any heard in flushes { was_measured(heard, fix) and has_first_parts(heard, fix) }
 }
 
 spec fn first_offset(heard: [Message], tick: Tick) -> Offset? {

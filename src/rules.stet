@@ -135,9 +135,8 @@ pub spec fn has_both_parts(fix: Fix) -> Bool { fix.offset is not none and fix.qu
 // A position is late if it's below the newest and shows no restart. So is a position or a part that
 // isn't ahead of the newest, if no fix is held for its tick.
 pub spec fn is_late(was: Timeline, held: [Fix], message: Message) -> Bool {
-  if part_in(message) is none or was.is_before(message.tick) or was.begins_a_tick(message) {
-    return false
-  }
+  if message.body is not :position(_) and part_in(message) is none { return false }
+  if was.is_before(message.tick) or was.begins_a_tick(message) { return false }
 
   (message.body is :position(_) and message.tick < was.tick)
     or every fix in held { fix.tick != message.tick }
