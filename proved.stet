@@ -59,24 +59,24 @@ pub fn scan_all(edit scanner: Scanner, chunks: [[u8]]) {
   require scanner.held_bytes == 0
 
   // It delivers the messages of the whole stream, so the cuts make no difference.
-  claim scanner.delivered == old scanner.delivered + messages_in(joined(chunks), :has_ended)
+  claim scanner.delivered == old scanner.delivered + messages_in(stream_of(chunks), :has_ended)
 
   for done, chunk in chunks {
     invariant scanner.delivered
-      == old scanner.delivered + messages_in(joined(chunks[..done]), :may_continue)
-    invariant scanner.held() == undecided_end(joined(chunks[..done]))
+      == old scanner.delivered + messages_in(stream_of(chunks[..done]), :may_continue)
+    invariant scanner.held() == undecided_end(stream_of(chunks[..done]))
 
     scanner.push(chunk, _ => {})
-    proof reading.reading_resumes(joined(chunks[..done]), chunk, :may_continue)
+    proof reading.reading_resumes(stream_of(chunks[..done]), chunk, :may_continue)
   }
 
   scanner.flush(_ => {})
-  proof reading.reading_resumes(joined(chunks), [], :has_ended)
+  proof reading.reading_resumes(stream_of(chunks), [], :has_ended)
 }
 
 fn note<T>(edit given: ProofOnly<List<T>>, item: T) { given = proof_only(given + [item]) }
 
-spec fn joined(chunks: [[u8]]) -> [u8] { chunks.flat_map(chunk => chunk) }
+spec fn stream_of(chunks: [[u8]]) -> [u8] { chunks.flat_map(chunk => chunk) }
 
 // All that a sorter's callback has been given.
 pub data Reported {
@@ -164,7 +164,7 @@ pub fn sort_next(edit sorter: Sorter, chunks: [[u8]], ending: Ending, edit repor
   proved require reported.is_all_of(sorter) and sorter.held_bytes() == 0
   claim reported.is_all_of(sorter) and sorter.held_bytes() == 0
 
-  claim reported.messages == earlier + messages_in(joined(chunks), :has_ended)
+  claim reported.messages == earlier + messages_in(stream_of(chunks), :has_ended)
   claim sorter.counts().total_bytes() == earlier_bytes + chunks.sum(chunk => chunk.size)
   claim sorter.counts().describes(reported.messages)
   claim promises.fixes_rise(reported.fixes)
@@ -195,13 +195,13 @@ pub fn sort_next(edit sorter: Sorter, chunks: [[u8]], ending: Ending, edit repor
     invariant reported.is_all_of(sorter)
     invariant sorter.grouper.carries_on_from(was) and sorter.grouper.flushes == was.flushes
     invariant sorter.scanner.delivered
-      == earlier + messages_in(joined(chunks[..done]), :may_continue)
-    invariant sorter.scanner.held() == undecided_end(joined(chunks[..done]))
+      == earlier + messages_in(stream_of(chunks[..done]), :may_continue)
+    invariant sorter.scanner.held() == undecided_end(stream_of(chunks[..done]))
     invariant sorter.counts().total_bytes() + sorter.held_bytes()
       == earlier_bytes + chunks[..done].sum(each => each.size)
 
     push_reports(edit sorter, chunk, edit reported)
-    proof reading.reading_resumes(joined(chunks[..done]), chunk, :may_continue)
+    proof reading.reading_resumes(stream_of(chunks[..done]), chunk, :may_continue)
   }
 
   match ending {
@@ -215,7 +215,7 @@ pub fn sort_next(edit sorter: Sorter, chunks: [[u8]], ending: Ending, edit repor
     sorter.grouper.earlier_fixes,
     sorter.grouper.recent_fixes(),
   )
-  proof reading.reading_resumes(joined(chunks), [], :has_ended)
+  proof reading.reading_resumes(stream_of(chunks), [], :has_ended)
 }
 
 // Sorts a new sorter's first stream.
@@ -225,7 +225,7 @@ pub fn sort_all(spread: Spread, chunks: [[u8]]) -> (Sorter, Reported) {
   spec fixes = result.1.fixes
 
   // The messages are those of the whole stream, so the cuts make no difference.
-  claim messages == messages_in(joined(chunks), :has_ended)
+  claim messages == messages_in(stream_of(chunks), :has_ended)
 
   // Every byte is counted once, as part of a message that was reported or as noise.
   claim counts.message_bytes + counts.noise_bytes == chunks.sum(chunk => chunk.size)
@@ -264,7 +264,7 @@ pub fn sort_all(spread: Spread, chunks: [[u8]]) -> (Sorter, Reported) {
 
 // Sorts a new sorter's bursts of chunks, with a pause after each, and flushes at the end.
 pub fn sort_with_pauses(spread: Spread, bursts: [List<[u8]>]) -> Reported {
-  claim result.messages == bursts.flat_map(burst => messages_in(joined(burst), :has_ended))
+  claim result.messages == bursts.flat_map(burst => messages_in(stream_of(burst), :has_ended))
 
   // However many pauses there are, no tick loses its fix, and no fix loses a part.
   claim promises.no_tick_lacks_a_fix(result.messages, 0, result.fixes)
@@ -278,7 +278,7 @@ pub fn sort_with_pauses(spread: Spread, bursts: [List<[u8]>]) -> Reported {
   for done, burst in bursts {
     invariant sorter.grouper.carries_on_from(at_start) and sorter.grouper.flushes == []
     invariant reported.messages
-      == bursts[..done].flat_map(each => messages_in(joined(each), :has_ended))
+      == bursts[..done].flat_map(each => messages_in(stream_of(each), :has_ended))
 
     sort_next(edit sorter, burst, :pause, edit reported)
   }

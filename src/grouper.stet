@@ -18,7 +18,7 @@ const late_positions_for_restart = 3
 pub type Grouper {
   pub readonly spread: Spread,
   newest: Newest = Newest {},
-  late_streak: LateStreak = LateStreak {},
+  late_row: LateRow = LateRow {},
   queue: HeldFixes,
   offsets: Waiting<Offset>,
   qualities: Waiting<Quality>,
@@ -62,16 +62,16 @@ pub type Grouper {
     @recent_fixes(),
     @pending(),
   )
-  claim @newest.agrees_with(@timeline()) and @late_streak.agrees_with(@timeline())
+  claim @newest.agrees_with(@timeline()) and @late_row.agrees_with(@timeline())
 
 // The latest tick that a position has begun. At the start and after a reset it's none, and the run
 // is the one that the next position will begin.
 type Newest { run: Int = 0, tick: Tick? = none }
 
-type StreakLength = Int where 0 <= it < late_positions_for_restart
+type RowLength = Int where 0 <= it < late_positions_for_restart
 
 // The late positions that have come with rising ticks, since the last position for the newest tick.
-type LateStreak { length: StreakLength = 0, last_tick: Tick = 0 }
+type LateRow { length: RowLength = 0, last_tick: Tick = 0 }
 
 pub fn Grouper.new(spread: Spread = 0) -> Grouper {
   claim result.spread == spread and result.late_messages == 0 and result.dropped_parts == 0
@@ -128,7 +128,7 @@ inline fn Grouper.take_in(edit self, message: Message) {
   proof promises.held_ticks_rise(fixes, before.fixes, was.run)
   tick = message.tick
   if message.body is :position(measured) {
-    if follow_tick(edit @newest, edit @late_streak, tick) {
+    if follow_tick(edit @newest, edit @late_row, tick) {
       (offset, offsets_dropped) = @offsets.move_on_to(tick, @spread)
       (quality, qualities_dropped) = @qualities.move_on_to(tick, @spread)
       @dropped_parts = plus(@dropped_parts, offsets_dropped + qualities_dropped)
@@ -139,8 +139,8 @@ inline fn Grouper.take_in(edit self, message: Message) {
   } else if part_in(message) is some(part) {
     if @newest.is_before(tick) {
       has_replaced_one = match part {
-        :offset(offset) => @offsets.hold(tick, offset, @spread)
-        :quality(quality) => @qualities.hold(tick, quality, @spread)
+        :offset(offset) => @offsets.add(tick, offset, @spread)
+        :quality(quality) => @qualities.add(tick, quality, @spread)
       }
 
       if has_replaced_one { @dropped_parts = plus(@dropped_parts, 1) }
@@ -149,7 +149,7 @@ inline fn Grouper.take_in(edit self, message: Message) {
     }
   }
 
-  prove @newest.agrees_with(now) and @late_streak.agrees_with(now)
+  prove @newest.agrees_with(now) and @late_row.agrees_with(now)
   spec after = @pending()
   prove rules.takes_in(was, before, message, @spread, after)
   proof promises.fixes_stay_unmixed(heard, first_run, fixes, before, message, @spread, after)
@@ -206,7 +206,7 @@ fn Grouper.start_afresh(edit self) {
   @offsets.clear()
   @qualities.clear()
   if @newest.tick is not none { @newest = Newest { run: plus(@newest.run, 1) } }
-  @late_streak = LateStreak {}
+  @late_row = LateRow {}
   @earlier_heard = @heard
   @earlier_fixes = @fixes
   @flushes = proof_only([])
@@ -219,26 +219,26 @@ fn is_due(fix: Fix, run: Int, tick: Tick, spread: Spread) -> Bool {
 }
 
 // Moves on to a position's tick, unless it's late or repeats the newest. Returns whether it did.
-fn follow_tick(edit newest: Newest, edit late_streak: LateStreak, tick: Tick) -> Bool {
+fn follow_tick(edit newest: Newest, edit late_row: LateRow, tick: Tick) -> Bool {
   if newest.tick is some(newest_tick) and tick < newest_tick {
-    length = late_streak.length_with(tick)
+    length = late_row.length_with(tick)
     if length < late_positions_for_restart {
-      late_streak = LateStreak { length, last_tick: tick }
+      late_row = LateRow { length, last_tick: tick }
       return false
     }
 
     newest.run = plus(newest.run, 1)
   }
 
-  late_streak = LateStreak {}
+  late_row = LateRow {}
   if tick == newest.tick { return false }
   newest.tick = tick
   true
 }
 
-// A repeated tick doesn't break the streak, or a receiver that says everything twice could never
+// A repeated tick doesn't break the row, or a receiver that says everything twice could never
 // start over.
-fn LateStreak.length_with(self, tick: Tick) -> Size {
+fn LateRow.length_with(self, tick: Tick) -> Size {
   if @length == 0 or tick < @last_tick {
     1
   } else if tick > @last_tick {
@@ -336,6 +336,6 @@ spec fn Newest.agrees_with(self, told: Timeline) -> Bool {
   @run == told.run and @tick == if told.measured is none { none } else { told.tick }
 }
 
-spec fn LateStreak.agrees_with(self, told: Timeline) -> Bool {
+spec fn LateRow.agrees_with(self, told: Timeline) -> Bool {
   @length == told.late_ticks.size and (@length == 0 or told.late_ticks.last() == @last_tick)
 }

@@ -80,9 +80,9 @@ test "stragglers aren't a restart" {
   expect stamps_of([10, 9, 9, 9, 9]) == [(0, 10)]
 }
 
-test "a late streak outlasts flushes, corrections and sentences, but not a position that's in time" {
+test "a late row outlasts flushes, corrections and sentences, but not a position that's in time" {
   other_tick: Tick = each(0, 9, 10, 11)
-  streak: List<Message> = [
+  row: List<Message> = [
     position(10),
     position(1),
     position(2),
@@ -92,7 +92,7 @@ test "a late streak outlasts flushes, corrections and sentences, but not a posit
       sentence(other_tick, "LOG"),
     ),
   ]
-  expect fixes_of(streak + [position(3)]).map(fix => fix.run) == [0, 1]
+  expect fixes_of(row + [position(3)]).map(fix => fix.run) == [0, 1]
   expect stamps_of([10, 1, 2, 10, 3]) == [(0, 10)]
 
   var grouper = Grouper.new()

@@ -33,7 +33,8 @@ pub spec fn takes_in(
 pub spec fn fixes_follow(was: Timeline, before: Pending, message: Message, after: [Fix]) -> Bool {
   held = before.fixes
   if not was.begins_a_tick(message) {
-    return after.size == held.size and every at, fix in held { after[at] == joined(fix, message) }
+    return after.size == held.size
+      and every at, fix in held { after[at] == with_part_from(fix, message) }
   }
 
   after.size == held.size + 1
@@ -93,7 +94,7 @@ pub spec fn lost<T: Plain>(before: [Early<T>], tick: Tick, after: [Early<T>]) ->
   before.count(early => early.tick != tick and part_for(after, early.tick) is none)
 }
 
-pub spec fn joined(fix: Fix, message: Message) -> Fix {
+pub spec fn with_part_from(fix: Fix, message: Message) -> Fix {
   if message.tick == fix.tick and part_in(message) is some(part) {
     with_part(fix, part)
   } else {

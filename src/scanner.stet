@@ -76,12 +76,12 @@ pub fn Scanner.push(edit self, chunk: [u8], deliver: fn(Message)) {
   spec held = @held()
   var resume_at: Size = 0
   if @held_bytes > 0 {
-    joined = chunk.first_items(max_frame_size)
-    filled = @held_bytes + joined.size
-    @window[@held_bytes..filled].copy_from(joined)
-    prove @window[..filled] == held + joined
+    copied = chunk.first_items(max_frame_size)
+    filled = @held_bytes + copied.size
+    @window[@held_bytes..filled].copy_from(copied)
+    prove @window[..filled] == held + copied
     if filled < @needed_bytes {
-      prove joined == chunk
+      prove copied == chunk
       proof reading.verdict_stands(held, chunk)
       @held_bytes = filled
       return
@@ -89,7 +89,7 @@ pub fn Scanner.push(edit self, chunk: [u8], deliver: fn(Message)) {
 
     (decided, needed) =
       scan(@window[..filled], :may_continue, edit @counts, edit @delivered, deliver)
-    if joined.size == chunk.size {
+    if copied.size == chunk.size {
       if decided > 0 { @window.copy_items(decided, 0, filled - decided) }
       prove @window[..filled - decided] == (held + chunk)[decided..]
       @held_bytes = filled - decided
@@ -98,8 +98,8 @@ pub fn Scanner.push(edit self, chunk: [u8], deliver: fn(Message)) {
     }
 
     resume_at = decided - @held_bytes
-    proof reading.reading_resumes(held + joined, chunk[joined.size..], :may_continue)
-    prove undecided_end(held + joined) + chunk[joined.size..] == chunk[resume_at..]
+    proof reading.reading_resumes(held + copied, chunk[copied.size..], :may_continue)
+    prove undecided_end(held + copied) + chunk[copied.size..] == chunk[resume_at..]
   }
 
   rest = chunk[resume_at..]

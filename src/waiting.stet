@@ -28,7 +28,7 @@ pub fn Waiting.clear(edit self) {
 }
 
 // Of two parts with the same tick, the first stays. Returns whether this one replaced another.
-pub fn Waiting.hold(edit self, tick: Tick, part: T, spread: Spread) -> Bool {
+pub fn Waiting.add(edit self, tick: Tick, part: T, spread: Spread) -> Bool {
   claim rules.finds_a_place((old self).all(), Early { tick, part }, spread, @all())
   claim Int(result) == rules.lost((old self).all(), tick, @all())
   claim @size + Int(result) <= old @size + 1
