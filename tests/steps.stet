@@ -16,13 +16,14 @@
 //
 // Its log has each word, and then what was reported for it. A push that begins by reporting its own
 // message is only written once, and any other is in parentheses. [10 C:3 S] is a fix for tick 10
-// that's corrected by 3 cm, and has its SAT sentence. The log ends with the noise, if there was
-// any.
+// that's corrected by 3 cm, and has its SAT sentence. The log ends with any noise.
 
 import wiresort { Body, Correction, Event, Fix, Grouper, Message, Offset, Position, Sorter, Spread }
 
 // A sorter is given bytes, and a grouper is given messages.
 pub type Step<T> = give(T) | pause | flush | reset
+
+const here = Position { east_cm: 100, north_cm: 200, speed_cm_per_s: 800 }
 
 data BadWord { word: Text }
 data Disagreement { about: Text }
@@ -121,12 +122,13 @@ fn step_for(word: Str) -> Step<List<u8>> {
 }
 
 fn bytes_for(word: Str) -> List<u8>? {
-  if word.cut('@') is (whole, some(range)) {
-    bytes = try bytes_for(whole)
-    (start, end) = range.cut_text("..")
-    return copy try bytes.slice(start.to_int() else 0, (try end).to_int() else bytes.size)
-  }
+  (whole, range) = word.cut('@')
+  bytes = try uncut_bytes_for(whole)
+  (start, end) = (range else "..").cut_text("..")
+  copy try bytes.slice(start.to_int() else 0, (try end).to_int() else bytes.size)
+}
 
+fn uncut_bytes_for(word: Str) -> List<u8>? {
   if word == "X" { return ['%', 0xf0, 0x03] }
   if word.starts_with("$") { return concat([word, "\r\n"]) }
 
@@ -136,7 +138,7 @@ fn bytes_for(word: Str) -> List<u8>? {
   size = try i16.of(try (cm else "1").to_int())
   var station_data = List<u8>()
   body: Body = match name[0] {
-    'P' => :position(Position { east_cm: 100, north_cm: 200, speed_cm_per_s: 800 })
+    'P' => :position(here)
     'S' => :sentence(contents else "SAT,9,120")
     'C' => {
       if contents is some(given) { station_data = try station_data_for(given) }
@@ -149,8 +151,9 @@ fn bytes_for(word: Str) -> List<u8>? {
 }
 
 fn station_data_for(word: Str) -> List<u8>? {
-  size = word.to_int() else return bytes_for(word)
-  List.filled(try u16.of(size), u8('x'))
+  if word.to_int() is some(size) { return List.filled(try u16.of(size), u8('x')) }
+  tick = try u32.of(try (try word.strip_prefix("P")).to_int())
+  frame_of(Message { tick, body: :position(here) })
 }
 
 // It's empty if the message has no frame.
@@ -183,7 +186,7 @@ fn word_for(message: Message) -> Text {
 
 fn label(fix: Fix) -> Text {
   var text = "{fix.tick}"
-  if fix.offset is not none { text.add(" C:{fix.east_cm() - 100}") }
+  if fix.offset is not none { text.add(" C:{fix.east_cm() - here.east_cm}") }
   if fix.quality is some(quality) {
     is_usual = quality.satellites == 9 and quality.accuracy_cm == 120
     text.add(if is_usual { " S" } else { " S:{quality.satellites},{quality.accuracy_cm}" })
