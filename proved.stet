@@ -6,6 +6,7 @@ import ./src/count
 import ./src/format
 import ./src/frame { encode, examine }
 import ./src/grouper as grouping
+import ./src/history { History }
 import ./src/message { Message }
 import ./src/promises
 import ./src/reading { messages_in, undecided_end }
@@ -141,13 +142,15 @@ pub fn reset_reports(edit sorter: Sorter, edit reported: Reported) {
 // Whether the fixes since `was` was made or reset are right for the messages since then, with no
 // others to draw on. Since `was` itself, there has been just one flush or reset, at the end.
 spec fn Reported.keeps_promises(self, was: Grouper) -> Bool {
-  messages = @messages[min(was.earlier_heard.size, @messages.size)..]
+  heard = @messages[min(was.earlier_heard.size, @messages.size)..]
   fixes = @fixes[min(was.earlier_fixes.size, @fixes.size)..]
+  history = History { first_run: was.first_run(), heard, fixes, flushes: was.flushes + [heard] }
+  promises.are_kept(history, [], was.spread)
+}
 
-  promises.no_fix_mixes_ticks(messages, fixes)
-    and promises.no_tick_lacks_a_fix(messages, was.first_run(), fixes)
-    and promises.only_positions_decide(messages, was.first_run(), fixes)
-    and promises.no_part_is_missed(messages, was.flushes + [messages], was.spread, fixes)
+// The history of a new sorter that has reported these, and has only been flushed at the end.
+spec fn Reported.history(self) -> History {
+  History { first_run: 0, heard: @messages, fixes: @fixes, flushes: [@messages] }
 }
 
 pub type Ending = pause | flush | reset
@@ -231,10 +234,10 @@ pub fn sort_all(spread: Spread, chunks: [[u8]]) -> (Sorter, Reported) {
   claim counts.message_bytes + counts.noise_bytes == chunks.sum(chunk => chunk.size)
   claim counts.describes(messages)
 
-  claim promises.no_fix_mixes_ticks(messages, fixes) and promises.fixes_rise(fixes)
+  claim promises.no_fix_mixes_ticks(result.1.history()) and promises.fixes_rise(fixes)
 
   // Each position that came in time has a fix for its tick.
-  claim promises.no_tick_lacks_a_fix(messages, 0, fixes)
+  claim promises.no_tick_lacks_a_fix(result.1.history())
 
   // So has any whose tick is no lower than an earlier position's, whatever the rule for restarts
   // is, and whatever else is on the wire.
@@ -246,7 +249,7 @@ pub fn sort_all(spread: Spread, chunks: [[u8]]) -> (Sorter, Reported) {
   }
 
   // No correction or sentence changes which positions get a fix, or in which run.
-  claim promises.only_positions_decide(messages, 0, fixes)
+  claim promises.only_positions_decide(result.1.history())
 
   // While the messages stay within the spread, each fix has the first parts sent for its tick.
   claim if promises.stays_within(messages, spread) {
@@ -267,8 +270,8 @@ pub fn sort_with_pauses(spread: Spread, bursts: [List<[u8]>]) -> Reported {
   claim result.messages == bursts.flat_map(burst => messages_in(stream_of(burst), :has_ended))
 
   // However many pauses there are, no tick loses its fix, and no fix loses a part.
-  claim promises.no_tick_lacks_a_fix(result.messages, 0, result.fixes)
-  claim promises.only_positions_decide(result.messages, 0, result.fixes)
+  claim promises.no_tick_lacks_a_fix(result.history())
+  claim promises.only_positions_decide(result.history())
   claim if promises.stays_within(result.messages, spread) {
     every fix in result.fixes { promises.has_first_parts(result.messages, fix) }
   }

@@ -13,7 +13,6 @@ import ./src/fix
 import ./src/frame
 import ./src/grouper
 import ./src/message
-import ./src/promises
 import ./src/scanner
 import ./src/spread
 
@@ -77,16 +76,6 @@ pub fn Sorter.pause(edit self, report: fn(Event)) {
 // Does what a pause does, and then reports every held fix, so a part that comes for one afterward
 // is late. Call it when the stream ends.
 pub fn Sorter.flush(edit self, report: fn(Event)) {
-  claim promises.no_tick_lacks_a_fix(
-    @grouper.recent_heard(),
-    @grouper.first_run(),
-    @grouper.recent_fixes(),
-  )
-  claim promises.only_positions_decide(
-    @grouper.recent_heard(),
-    @grouper.first_run(),
-    @grouper.recent_fixes(),
-  )
   claim frame.examine.calls.size <= old @scanner.held_bytes except [report]
   claim checksum.of.calls.size <= old @scanner.held_bytes except [report]
   claim before checksum.of(data) { data.size < 1024 } except [report]

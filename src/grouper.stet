@@ -5,11 +5,12 @@ part proofs/afresh
 import ./count { plus }
 import ./fix { Fix, Quality, part_in }
 import ./held { HeldFixes }
+import ./history { History }
 import ./message { Message, Offset, Tick }
 import ./promises
 import ./rules { Pending }
 import ./spread { Spread }
-import ./timeline { Timeline, timeline_of }
+import ./timeline { Timeline }
 import ./waiting { Waiting }
 
 // This many late positions in a row, with rising ticks, show that the ticks have started over.
@@ -26,8 +27,10 @@ pub type Grouper {
   pub readonly late_messages: Int = 0,
   // The corrections and SAT sentences that waited for a position, and were dropped or replaced.
   pub readonly dropped_parts: Int = 0,
-  // All the messages that it has been given, and the fixes that it has released. They and the next
-  // three are only for claims.
+  // The rest are only for claims, which read the latest reset's part of them as one `history()`.
+  // They stay separate fields because callers' own claims can name them.
+  //
+  // All the messages that it has been given, and the fixes that it has released.
   pub readonly heard: ProofOnly<List<Message>> = proof_only([]),
   pub readonly fixes: ProofOnly<List<Fix>> = proof_only([]),
   // What those were at the latest reset. The rest of each are the *recent* ones.
@@ -36,32 +39,19 @@ pub type Grouper {
   // The recent messages, at each flush since that reset.
   pub readonly flushes: ProofOnly<List<List<Message>>> = proof_only([]),
 }
-  claim @heard == @earlier_heard + @recent_heard() and @fixes == @earlier_fixes + @recent_fixes()
-  claim promises.no_fix_mixes_ticks(@recent_heard(), @recent_fixes() + @held())
-  claim promises.fixes_rise(@recent_fixes() + @held())
-  claim promises.no_tick_lacks_a_fix(@recent_heard(), @first_run(), @recent_fixes() + @held())
-  claim promises.only_positions_decide(@recent_heard(), @first_run(), @recent_fixes() + @held())
-  claim promises.no_part_is_missed(@recent_heard(), @flushes, @spread, @recent_fixes())
-  // No run goes on past a reset, and no run's number is used again.
-  claim promises.fixes_rise(@earlier_fixes)
-  claim every fix in @recent_fixes() + @held() { fix.run >= @first_run() }
+  claim promises.are_kept(@history(), @held(), @spread)
   // A fix is only held while it's within the spread of the newest tick.
   claim every fix in @held() { @timeline().is_just_after(fix, @spread) }
   claim @held().size <= @spread + 1
+  // No run goes on past a reset, and no run's number is used again.
+  claim promises.fixes_rise(@earlier_fixes)
+  claim every fix in @recent_fixes() + @held() { fix.run >= @first_run() }
   // No count can overflow before the count of messages would.
   claim @late_messages <= @heard.size and @newest.run + Int(@newest.tick is not none) <= @heard.size
   claim @dropped_parts + @offsets.size + @qualities.size <= @heard.size
   // The others tie its state to that history.
-  claim promises.none_is_ahead(@recent_heard(), @first_run(), @recent_fixes() + @held())
-  claim promises.waiting_parts_were_sent(@recent_heard(), @pending())
-  claim promises.first_parts_are_safe(
-    @recent_heard(),
-    @first_run(),
-    @flushes,
-    @spread,
-    @recent_fixes(),
-    @pending(),
-  )
+  claim @heard == @earlier_heard + @recent_heard() and @fixes == @earlier_fixes + @recent_fixes()
+  claim promises.can_be_kept(@history(), @pending(), @spread)
   claim @newest.agrees_with(@timeline()) and @late_row.agrees_with(@timeline())
 
 // The latest tick that a position has begun. At the start and after a reset it's none, and the run
@@ -97,8 +87,8 @@ pub fn Grouper.add(edit self, message: Message, report: fn(Fix)) {
 // waiting for a position go on waiting.
 pub fn Grouper.flush(edit self, report: fn(Fix)) {
   claim @has_released_all(old self)
-  claim promises.no_tick_lacks_a_fix(@recent_heard(), @first_run(), @recent_fixes())
-  claim promises.only_positions_decide(@recent_heard(), @first_run(), @recent_fixes())
+  claim promises.no_tick_lacks_a_fix(@history())
+  claim promises.only_positions_decide(@history())
 
   @release_all()
   for ready in @queue.released() { report(ready) }
@@ -116,19 +106,12 @@ pub fn Grouper.reset(edit self, report: fn(Fix)) {
 // Gives a message its place, and releases the fixes that are then due. It takes no callback, so its
 // proof holds whatever a caller passes to `add`. Ordinary streams are faster with it inline.
 inline fn Grouper.take_in(edit self, message: Message) {
-  spec was = (old self).timeline()
-  spec now = was.followed_by(message)
-
   claim @has_taken_in(old self, message)
 
-  spec heard = @recent_heard()
-  spec fixes = @recent_fixes()
-  spec first_run = @first_run()
-  spec before = @pending()
-  proof promises.held_ticks_rise(fixes, before.fixes, was.run)
   tick = message.tick
   if message.body is :position(measured) {
     if follow_tick(edit @newest, edit @late_row, tick) {
+      // It begins a tick, whose fix is held with any parts that were waiting for it.
       (offset, offsets_dropped) = @offsets.move_on_to(tick, @spread)
       (quality, qualities_dropped) = @qualities.move_on_to(tick, @spread)
       @dropped_parts = plus(@dropped_parts, offsets_dropped + qualities_dropped)
@@ -138,6 +121,7 @@ inline fn Grouper.take_in(edit self, message: Message) {
     }
   } else if part_in(message) is some(part) {
     if @newest.is_before(tick) {
+      // It waits for its position.
       has_replaced_one = match part {
         :offset(offset) => @offsets.add(tick, offset, @spread)
         :quality(quality) => @qualities.add(tick, quality, @spread)
@@ -149,59 +133,41 @@ inline fn Grouper.take_in(edit self, message: Message) {
     }
   }
 
-  prove @newest.agrees_with(now) and @late_row.agrees_with(now)
-  spec after = @pending()
-  prove rules.takes_in(was, before, message, @spread, after)
-  proof promises.fixes_stay_unmixed(heard, first_run, fixes, before, message, @spread, after)
-  proof promises.fixes_stay_in_place(heard, first_run, fixes, before, message, after.fixes)
-  proof promises.held_fixes_stay_in_order(
-    heard, first_run, fixes, before, message, @spread, after.fixes,
-  )
   held = @queue.all()
   @queue.release(held.find_where(fix => not is_due(fix, @newest.run, tick, @spread)) else held.size)
-  prove fixes + @queue.released() + @held() == fixes + after.fixes
-  proof promises.few_fixes_are_held(fixes + @queue.released(), @held(), now, @spread)
-  proof promises.a_message_keeps_parts_safe(
-    heard,
-    first_run,
-    @flushes,
-    @spread,
-    fixes,
-    before,
-    message,
-    @queue.released(),
-    @pending(),
-  )
+
   @heard = proof_only(@heard + [message])
   @fixes = proof_only(@fixes + @queue.released())
-  prove @recent_heard() == heard + [message] and @recent_fixes() == fixes + @queue.released()
-  proof promises.safe_parts_are_not_missed(
-    @recent_heard(),
-    first_run,
-    @flushes,
-    @spread,
-    @recent_fixes(),
-    @pending(),
-  )
+  proof {
+    was = old self
+    prove @history() == was.history().after_hearing(message).after_releasing(@queue.released())
+    promises.a_message_keeps_them(
+      was.history(),
+      was.pending(),
+      message,
+      @spread,
+      @queue.released(),
+      @pending(),
+    )
+  }
 }
 
 fn Grouper.release_all(edit self) {
   claim @has_released_all(old self)
 
-  spec heard = @recent_heard()
-  spec fixes = @recent_fixes()
-  spec before = @pending()
-  proof promises.a_flush_keeps_parts_safe(heard, @first_run(), @flushes, @spread, fixes, before)
+  spec history = @history()
+  proof promises.a_flush_keeps_them(history, @pending(), @spread)
   @queue.release(@queue.all().size)
   @fixes = proof_only(@fixes + @queue.released())
-  @flushes = proof_only(@flushes + [heard])
+  @flushes = proof_only(@flushes + [history.heard])
+  prove @history() == history.after_flushing(@queue.released())
 }
 
 fn Grouper.start_afresh(edit self) {
   proved require @held().size == 0
   claim @has_started_afresh(old self)
 
-  proof promises.the_last_fix_is_in_the_newest_run(@recent_heard(), @first_run(), @recent_fixes())
+  proof promises.the_last_fix_is_in_the_newest_run(@history())
   @dropped_parts = plus(@dropped_parts, @offsets.size + @qualities.size)
   @offsets.clear()
   @qualities.clear()
@@ -266,7 +232,17 @@ pub spec fn Grouper.recent_heard(self) -> [Message] {
 
 pub spec fn Grouper.recent_fixes(self) -> [Fix] { @fixes[min(@earlier_fixes.size, @fixes.size)..] }
 
-spec fn Grouper.timeline(self) -> Timeline { timeline_of(@recent_heard(), @first_run()) }
+// All that it has been through since it was made or last reset.
+spec fn Grouper.history(self) -> History {
+  History {
+    first_run: @first_run(),
+    heard: @recent_heard(),
+    fixes: @recent_fixes(),
+    flushes: @flushes,
+  }
+}
+
+spec fn Grouper.timeline(self) -> Timeline { @history().timeline() }
 
 // The run that the first position since the start or the latest reset begins.
 pub spec fn Grouper.first_run(self) -> Int {

@@ -1,19 +1,28 @@
-// What must always be true of the fixes that have come of some messages. Grouper claims them of
-// those that it has released or holds, and sort_all in proved.stet claims them of what a Sorter
-// reports. They apply afresh from each reset, so `heard` and `fixes` are those since the latest,
-// and `first_run` is the run that the first position after it begins.
+// What must always be true of the fixes in a history. Grouper claims it of its own, and the laws in
+// proved.stet claim it of what a Sorter reports.
 
 part proofs/first_parts, proofs/promises
 
 import ./fix { Fix, Part, Quality, carries, part_in }
+import ./history { History }
 import ./message { Message, Offset, Position, Tick }
 import ./rules { Pending }
 import ./timeline { Timeline, timeline_of }
 import ./waiting { Early }
 
+// A fix that's still held counts toward every promise but the last, since its parts may yet come.
+pub spec fn are_kept(history: History, held: [Fix], spread: Int) -> Bool {
+  begun = history.after_releasing(held)
+  no_fix_mixes_ticks(begun)
+    and fixes_rise(begun.fixes)
+    and no_tick_lacks_a_fix(begun)
+    and only_positions_decide(begun)
+    and no_part_is_missed(history, spread)
+}
+
 // A fix's position and parts each came in a message with that fix's tick.
-pub spec fn no_fix_mixes_ticks(heard: [Message], fixes: [Fix]) -> Bool {
-  every fix in fixes { is_unmixed(heard, fix) }
+pub spec fn no_fix_mixes_ticks(history: History) -> Bool {
+  every fix in history.fixes { is_unmixed(history.heard, fix) }
 }
 
 // No tick of a run gets a second fix, and fixes never go back in time.
@@ -49,10 +58,12 @@ spec fn was_sent(heard: [Message], tick: Tick, part: Part) -> Bool {
 }
 
 // Each position that came in time has had a fix for its tick.
-pub spec fn no_tick_lacks_a_fix(heard: [Message], first_run: Int, fixes: [Fix]) -> Bool {
-  every at in 0..heard.size {
-    if is_position_in_time(heard, first_run, at) {
-      any fix in fixes { timeline_of(heard[..at + 1], first_run).is_stamped_on(fix) }
+pub spec fn no_tick_lacks_a_fix(history: History) -> Bool {
+  every at in 0..history.heard.size {
+    if is_position_in_time(history.heard, history.first_run, at) {
+      any fix in history.fixes {
+        timeline_of(history.heard[..at + 1], history.first_run).is_stamped_on(fix)
+      }
     }
   }
 }
@@ -64,8 +75,8 @@ pub spec fn no_position_is_after(heard: [Message], tick: Tick) -> Bool {
 }
 
 // Which positions have had a fix, and in which run, is just what the positions alone call for.
-pub spec fn only_positions_decide(heard: [Message], first_run: Int, fixes: [Fix]) -> Bool {
-  placings_of(fixes) == placings_due(positions_in(heard), first_run)
+pub spec fn only_positions_decide(history: History) -> Bool {
+  placings_of(history.fixes) == placings_due(positions_in(history.heard), history.first_run)
 }
 
 // Whether they're the fresh fixes, in the same order, with this much added to each one's run.
@@ -102,15 +113,11 @@ pub spec fn placing_of(now: Timeline) -> Placing {
 
 // While the messages stay within the spread, each fix has the first correction and the first SAT
 // sentence sent for its tick. If a flush came after its position, it may only have those that came
-// before that. `flushes` has the messages that had come at each flush.
-pub spec fn no_part_is_missed(
-  heard: [Message],
-  flushes: [List<Message>],
-  spread: Int,
-  fixes: [Fix],
-) -> Bool {
-  not stays_within(heard, spread)
-    or every fix in fixes { has_first_parts(heard, fix) or was_flushed(flushes, fix) }
+// before that.
+pub spec fn no_part_is_missed(history: History, spread: Int) -> Bool {
+  not stays_within(history.heard, spread) or every fix in history.fixes {
+    has_first_parts(history.heard, fix) or was_flushed(history.flushes, fix)
+  }
 }
 
 // Positions never go back, and no message's tick is more than the spread below an earlier one's.

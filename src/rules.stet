@@ -121,9 +121,14 @@ pub spec fn quality_in(message: Message) -> Quality? {
 
 // A fix goes when it's overdue, or as soon as it has both parts and no earlier one is held.
 pub spec fn releases(run: Int, tick: Tick, spread: Int, released: [Fix], held: [Fix]) -> Bool {
-  (every fix in released { is_overdue(fix, run, tick, spread) or has_both_parts(fix) })
+  (every fix in released { is_due(fix, run, tick, spread) })
     and (every fix in held { not is_overdue(fix, run, tick, spread) })
     and (held.size == 0 or not has_both_parts(held[0]))
+}
+
+// Whether a fix goes, if no earlier one is held.
+pub spec fn is_due(fix: Fix, run: Int, tick: Tick, spread: Int) -> Bool {
+  is_overdue(fix, run, tick, spread) or has_both_parts(fix)
 }
 
 // Whether a fix can't be held past a message with this tick, which leaves the ticks in this run.

@@ -17,98 +17,75 @@ spec fn can_come(heard: [Message], tick: Tick, spread: Int) -> Bool {
 }
 
 // A released fix was flushed, or else it has its first parts and nothing can add to them.
-spec fn is_final(heard: [Message], flushes: [List<Message>], spread: Int, fix: Fix) -> Bool {
-  was_flushed(flushes, fix)
-    or (has_first_parts(heard, fix)
-      and (rules.has_both_parts(fix) or not can_come(heard, fix.tick, spread)))
+spec fn is_final(history: History, spread: Int, fix: Fix) -> Bool {
+  was_flushed(history.flushes, fix)
+    or (has_first_parts(history.heard, fix)
+      and (rules.has_both_parts(fix) or not can_come(history.heard, fix.tick, spread)))
 }
 
 // Each tick that a position could still begin has its first parts waiting.
-spec fn first_parts_wait(heard: [Message], first_run: Int, spread: Int, pending: Pending) -> Bool {
+spec fn first_parts_wait(history: History, pending: Pending, spread: Int) -> Bool {
   every tick: Tick {
-    if timeline_of(heard, first_run).is_before(tick) and can_come(heard, tick, spread) {
-      rules.part_for(pending.offsets, tick) == first_offset(heard, tick)
-        and rules.part_for(pending.qualities, tick) == first_quality(heard, tick)
+    if history.timeline().is_before(tick) and can_come(history.heard, tick, spread) {
+      rules.part_for(pending.offsets, tick) == first_offset(history.heard, tick)
+        and rules.part_for(pending.qualities, tick) == first_quality(history.heard, tick)
     }
   }
 }
 
-pub spec fn first_parts_are_safe(
-  heard: [Message],
-  first_run: Int,
-  flushes: [List<Message>],
-  spread: Int,
-  fixes: [Fix],
-  pending: Pending,
-) -> Bool {
+spec fn first_parts_are_safe(history: History, pending: Pending, spread: Int) -> Bool {
   opaque
 
-  not stays_within(heard, spread)
-    or ((every fix in fixes { is_final(heard, flushes, spread, fix) })
-      and (every fix in pending.fixes { has_first_parts(heard, fix) })
-      and first_parts_wait(heard, first_run, spread, pending))
+  not stays_within(history.heard, spread)
+    or ((every fix in history.fixes { is_final(history, spread, fix) })
+      and (every fix in pending.fixes { has_first_parts(history.heard, fix) })
+      and first_parts_wait(history, pending, spread))
 }
 
-pub proof fn safe_parts_are_not_missed(
-  heard: [Message],
-  first_run: Int,
-  flushes: [List<Message>],
-  spread: Int,
-  fixes: [Fix],
-  pending: Pending,
-) {
-  require first_parts_are_safe(heard, first_run, flushes, spread, fixes, pending)
+proof fn safe_parts_are_not_missed(history: History, pending: Pending, spread: Int) {
+  require first_parts_are_safe(history, pending, spread)
 
-  claim no_part_is_missed(heard, flushes, spread, fixes)
+  claim no_part_is_missed(history, spread)
 }
 
-pub proof fn a_flush_keeps_parts_safe(
-  heard: [Message],
-  first_run: Int,
-  flushes: [List<Message>],
-  spread: Int,
-  fixes: [Fix],
-  pending: Pending,
-) {
-  require first_parts_are_safe(heard, first_run, flushes, spread, fixes, pending)
-  require no_fix_mixes_ticks(heard, fixes + pending.fixes)
+proof fn a_flush_keeps_parts_safe(history: History, pending: Pending, spread: Int) {
+  require first_parts_are_safe(history, pending, spread)
+  require no_fix_mixes_ticks(history.after_releasing(pending.fixes))
 
   claim first_parts_are_safe(
-    heard,
-    first_run,
-    flushes + [heard],
-    spread,
-    fixes + pending.fixes,
+    history.after_flushing(pending.fixes),
     Pending { ..pending, fixes: [] },
+    spread,
   )
 }
 
-pub proof fn a_message_keeps_parts_safe(
-  heard: [Message],
-  first_run: Int,
-  flushes: [List<Message>],
-  spread: Int,
-  fixes: [Fix],
+proof fn a_message_keeps_parts_safe(
+  history: History,
   before: Pending,
   message: Message,
+  spread: Int,
   released: [Fix],
   after: Pending,
 ) {
-  spec was = timeline_of(heard, first_run)
-  spec all = heard + [message]
+  spec was = history.timeline()
+  spec all = history.heard + [message]
   spec taken_in = Pending { ..after, fixes: released + after.fixes }
 
-  require first_parts_are_safe(heard, first_run, flushes, spread, fixes, before), spread >= 0
-  require waiting_parts_were_sent(heard, before)
+  require first_parts_are_safe(history, before, spread), spread >= 0
+  require waiting_parts_were_sent(history.heard, before)
   require rules.has_no_repeats(before.offsets), rules.has_no_repeats(before.qualities)
   require every fix in before.fixes { fix.run == was.run }
   require rules.takes_in(was, before, message, spread, taken_in)
   require rules.releases(was.followed_by(message).run, message.tick, spread, released, after.fixes)
 
-  claim first_parts_are_safe(all, first_run, flushes, spread, fixes + released, after)
+  claim first_parts_are_safe(
+    history.after_hearing(message).after_releasing(released),
+    after,
+    spread,
+  )
 
   if not stays_within(all, spread) { return }
-  one_more_stays_within(heard, first_run, message, spread)
+  one_more_stays_within(history, message, spread)
 
   prove every fix in taken_in.fixes { has_first_parts(all, fix) and fix.run == was.run }
 
@@ -132,14 +109,16 @@ pub proof fn a_message_keeps_parts_safe(
   )
 }
 
-proof fn one_more_stays_within(heard: [Message], first_run: Int, message: Message, spread: Int) {
-  spec was = timeline_of(heard, first_run)
+proof fn one_more_stays_within(history: History, message: Message, spread: Int) {
+  spec was = history.timeline()
 
-  require stays_within(heard + [message], spread), spread >= 0
+  require stays_within(history.heard + [message], spread), spread >= 0
 
-  claim stays_within(heard, spread) and can_come(heard, message.tick, spread)
+  claim stays_within(history.heard, spread) and can_come(history.heard, message.tick, spread)
   claim was.followed_by(message).run == was.run
   claim message.body is not :position(_) or was.tick <= message.tick
+
+  newest_tick_was_a_position(history.heard, history.first_run)
 }
 
 // A message leaves the first part waiting for each tick that's still ahead, and can still come.

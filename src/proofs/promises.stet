@@ -2,80 +2,135 @@
 
 part of promises
 
+// What else has to be true between one message and the next, for the promises to go on being kept.
+pub spec fn can_be_kept(history: History, pending: Pending, spread: Int) -> Bool {
+  held = pending.fixes
+  (every fix in held { history.timeline().is_just_after(fix, spread) })
+    and held.size <= spread + 1
+    and held.all_distinct(fix => fix.tick)
+    and none_is_ahead(history.after_releasing(held))
+    and waiting_parts_were_sent(history.heard, pending)
+    and first_parts_are_safe(history, pending, spread)
+}
+
+// It's enough to place a message by the rules, and to release the fixes before the first that isn't
+// due.
+pub proof fn a_message_keeps_them(
+  history: History,
+  before: Pending,
+  message: Message,
+  spread: Int,
+  released: [Fix],
+  after: Pending,
+) {
+  spec was = history.timeline()
+  spec now = was.followed_by(message)
+  spec taken_in = Pending { ..after, fixes: released + after.fixes }
+  spec later = history.after_hearing(message).after_releasing(released)
+
+  require are_kept(history, before.fixes, spread), can_be_kept(history, before, spread), spread >= 0
+  require rules.has_no_repeats(before.offsets), rules.has_no_repeats(before.qualities)
+  require rules.takes_in(was, before, message, spread, taken_in)
+  require every fix in released { rules.is_due(fix, now.run, message.tick, spread) }
+  require after.fixes.size == 0 or not rules.is_due(after.fixes[0], now.run, message.tick, spread)
+
+  claim rules.releases(now.run, message.tick, spread, released, after.fixes)
+  claim are_kept(later, after.fixes, spread) and can_be_kept(later, after, spread)
+
+  fixes_stay_unmixed(history, before, message, spread, taken_in)
+  fixes_stay_in_place(history, before, message, taken_in.fixes)
+  held_fixes_stay_in_order(history, before, message, spread, taken_in.fixes)
+  prove later.fixes + after.fixes == history.fixes + taken_in.fixes
+  prove later.timeline() == now
+  prove every at, fix in after.fixes { fix == taken_in.fixes[released.size + at] }
+  prove rules.releases(now.run, message.tick, spread, released, after.fixes)
+  few_fixes_are_held(later.fixes, after.fixes, now, spread)
+  held_ticks_rise(later.fixes, after.fixes, now.run)
+  a_message_keeps_parts_safe(history, before, message, spread, released, after)
+  safe_parts_are_not_missed(later, after, spread)
+}
+
+pub proof fn a_flush_keeps_them(history: History, before: Pending, spread: Int) {
+  spec later = history.after_flushing(before.fixes)
+  spec after = Pending { ..before, fixes: [] }
+
+  require are_kept(history, before.fixes, spread), can_be_kept(history, before, spread)
+
+  claim are_kept(later, [], spread) and can_be_kept(later, after, spread)
+
+  a_flush_keeps_parts_safe(history, before, spread)
+  safe_parts_are_not_missed(later, after, spread)
+}
+
 // No fix is for a later tick or run than the newest.
-pub spec fn none_is_ahead(heard: [Message], first_run: Int, fixes: [Fix]) -> Bool {
-  now = timeline_of(heard, first_run)
-  every fix in fixes {
+spec fn none_is_ahead(history: History) -> Bool {
+  now = history.timeline()
+  every fix in history.fixes {
     now.measured is not none and (fix.is_before(now.run, now.tick) or now.is_stamped_on(fix))
   }
 }
 
 // The latest fix that's been begun is in the newest run, so the next run is one more than its.
-pub proof fn the_last_fix_is_in_the_newest_run(heard: [Message], first_run: Int, fixes: [Fix]) {
-  spec now = timeline_of(heard, first_run)
+pub proof fn the_last_fix_is_in_the_newest_run(history: History) {
+  spec now = history.timeline()
+  spec fixes = history.fixes
 
-  require fixes_rise(fixes), none_is_ahead(heard, first_run, fixes)
-  require no_tick_lacks_a_fix(heard, first_run, fixes)
+  require fixes_rise(fixes), none_is_ahead(history), no_tick_lacks_a_fix(history)
 
   claim if now.measured is none {
-    fixes.size == 0 and now.run == first_run
+    fixes.size == 0 and now.run == history.first_run
   } else {
     fixes.size > 0 and fixes[fixes.size - 1].run == now.run
   }
+
+  newest_tick_was_in_time(history.heard, history.first_run)
 }
 
-pub spec fn waiting_parts_were_sent(heard: [Message], pending: Pending) -> Bool {
+spec fn waiting_parts_were_sent(heard: [Message], pending: Pending) -> Bool {
   (every early in pending.offsets { was_sent(heard, early.tick, :offset(early.part)) })
     and (every early in pending.qualities { was_sent(heard, early.tick, :quality(early.part)) })
 }
 
-pub proof fn fixes_stay_unmixed(
-  heard: [Message],
-  first_run: Int,
-  fixes: [Fix],
+proof fn fixes_stay_unmixed(
+  history: History,
   before: Pending,
   message: Message,
   spread: Int,
   after: Pending,
 ) {
-  require no_fix_mixes_ticks(heard, fixes + before.fixes), waiting_parts_were_sent(heard, before)
-  require rules.takes_in(timeline_of(heard, first_run), before, message, spread, after)
+  require no_fix_mixes_ticks(history.after_releasing(before.fixes))
+  require waiting_parts_were_sent(history.heard, before)
+  require rules.takes_in(history.timeline(), before, message, spread, after)
 
-  claim no_fix_mixes_ticks(heard + [message], fixes + after.fixes)
-  claim waiting_parts_were_sent(heard + [message], after)
+  claim no_fix_mixes_ticks(history.after_hearing(message).after_releasing(after.fixes))
+  claim waiting_parts_were_sent(history.heard + [message], after)
 }
 
 // A part changes no fix's place, and a position that begins a tick adds one at the end.
-pub proof fn fixes_stay_in_place(
-  heard: [Message],
-  first_run: Int,
-  fixes: [Fix],
-  before: Pending,
-  message: Message,
-  after: [Fix],
-) {
-  spec was = timeline_of(heard, first_run)
+proof fn fixes_stay_in_place(history: History, before: Pending, message: Message, after: [Fix]) {
+  spec was = history.timeline()
   spec now = was.followed_by(message)
-  spec earlier = fixes + before.fixes
-  spec later = fixes + after
+  spec earlier = history.after_releasing(before.fixes)
+  spec later = history.after_hearing(message).after_releasing(after)
 
   require rules.fixes_follow(was, before, message, after)
-  require fixes_rise(earlier), none_is_ahead(heard, first_run, earlier)
-  require no_tick_lacks_a_fix(heard, first_run, earlier),
-    only_positions_decide(heard, first_run, earlier)
+  require fixes_rise(earlier.fixes), none_is_ahead(earlier)
+  require no_tick_lacks_a_fix(earlier), only_positions_decide(earlier)
 
-  claim fixes_rise(later) and none_is_ahead(heard + [message], first_run, later)
-  claim no_tick_lacks_a_fix(heard + [message], first_run, later)
-  claim only_positions_decide(heard + [message], first_run, later)
+  claim fixes_rise(later.fixes) and none_is_ahead(later)
+  claim no_tick_lacks_a_fix(later)
+  claim only_positions_decide(later)
 
-  prove every at, fix in earlier {
-    later[at].run == fix.run and later[at].tick == fix.tick and later[at].measured == fix.measured
+  prove every at, fix in earlier.fixes {
+    later.fixes[at].run == fix.run
+      and later.fixes[at].tick == fix.tick
+      and later.fixes[at].measured == fix.measured
   }
 
-  prove placings_of(later)
-    == placings_of(earlier) + if was.begins_a_tick(message) { [placing_of(now)] } else { [] }
-  a_tick_that_begins_is_due(heard, first_run, message)
-  newest_tick_was_in_time(heard, first_run)
+  prove placings_of(later.fixes)
+    == placings_of(earlier.fixes) + if was.begins_a_tick(message) { [placing_of(now)] } else { [] }
+  a_tick_that_begins_is_due(history, message)
+  newest_tick_was_in_time(history.heard, history.first_run)
 }
 
 proof fn newest_tick_was_in_time(heard: [Message], first_run: Int) {
@@ -88,7 +143,7 @@ proof fn newest_tick_was_in_time(heard: [Message], first_run: Int) {
   if heard.size > 0 { newest_tick_was_in_time(heard[..heard.size - 1], first_run) }
 }
 
-pub proof fn held_ticks_rise(fixes: [Fix], held: [Fix], run: Int) {
+proof fn held_ticks_rise(fixes: [Fix], held: [Fix], run: Int) {
   require fixes_rise(fixes + held), every fix in held { fix.run == run }
 
   claim every later in 0..held.size {
@@ -104,20 +159,19 @@ pub proof fn fixes_rise_across_a_reset(earlier: [Fix], recent: [Fix]) {
 }
 
 // If a held fix isn't overdue, nor is any after it.
-pub proof fn held_fixes_stay_in_order(
-  heard: [Message],
-  first_run: Int,
-  fixes: [Fix],
+proof fn held_fixes_stay_in_order(
+  history: History,
   before: Pending,
   message: Message,
   spread: Int,
   after: [Fix],
 ) {
-  spec was = timeline_of(heard, first_run)
+  spec was = history.timeline()
   spec now = was.followed_by(message)
 
   require rules.fixes_follow(was, before, message, after), spread >= 0
-  require fixes_rise(fixes + before.fixes), none_is_ahead(heard, first_run, fixes + before.fixes)
+  require fixes_rise(history.fixes + before.fixes),
+    none_is_ahead(history.after_releasing(before.fixes))
   require every fix in before.fixes { was.is_just_after(fix, spread) }
 
   claim every later in 0..after.size {
@@ -133,7 +187,7 @@ pub proof fn held_fixes_stay_in_order(
   }
 }
 
-pub proof fn few_fixes_are_held(fixes: [Fix], held: [Fix], now: Timeline, spread: Int) {
+proof fn few_fixes_are_held(fixes: [Fix], held: [Fix], now: Timeline, spread: Int) {
   require fixes_rise(fixes + held), spread >= 0
   require every fix in held { now.is_just_after(fix, spread) }
 
@@ -177,13 +231,13 @@ proof fn positions_keep_their_course(heard: [Message], first_run: Int) {
     or alone == timeline_of(positions_in(earlier), first_run).followed_by(last)
 }
 
-pub proof fn a_tick_that_begins_is_due(heard: [Message], first_run: Int, message: Message) {
-  spec was = timeline_of(heard, first_run)
+proof fn a_tick_that_begins_is_due(history: History, message: Message) {
+  spec was = history.timeline()
   spec now = was.followed_by(message)
 
-  claim placings_due(positions_in(heard + [message]), first_run)
-    == placings_due(positions_in(heard), first_run)
+  claim placings_due(positions_in(history.heard + [message]), history.first_run)
+    == placings_due(positions_in(history.heard), history.first_run)
       + if was.begins_a_tick(message) { [placing_of(now)] } else { [] }
 
-  positions_keep_their_course(heard, first_run)
+  positions_keep_their_course(history.heard, history.first_run)
 }
