@@ -2,6 +2,7 @@
 //
 // src/reading.stet proves that `messages_in` loses no intact message, and invents none.
 
+import ./src/checksum
 import ./src/count
 import ./src/format
 import ./src/frame { encode, examine }
@@ -13,45 +14,40 @@ import ./src/reading { messages_in, undecided_end }
 import ./src/timeline { timeline_of }
 import ./wiresort { Event, Fix, Grouper, Scanner, Sorter, Spread }
 
-// A scanner's `delivered` is just what its callback has been given, once each and in order.
-pub fn push_calls_back(edit scanner: Scanner, chunk: [u8]) -> ProofOnly<List<Message>> {
-  claim result == scanner.delivered
+// Each of these ends one stream of bytes, and begins the next.
+pub type Ending = pause | flush | reset
 
-  var given = scanner.delivered
-  scanner.push(chunk, message => note(edit given, message))
-  given
+// A law that takes one of these holds for every call that changes a sorter, or a grouper.
+pub type Call = push([u8]) | end(Ending)
+pub type GrouperCall = add(Message) | flush | reset
+
+fn call_grouper(edit grouper: Grouper, call: GrouperCall, report: fn(Fix)) {
+  match call {
+    :add(message) => grouper.add(message, report)
+    :flush => grouper.flush(report)
+    :reset => grouper.reset(report)
+  }
 }
 
-pub fn flush_calls_back(edit scanner: Scanner) -> ProofOnly<List<Message>> {
+// A scanner's `delivered` is just what its callback has been given, once each and in order.
+pub fn a_scanner_calls_back(edit scanner: Scanner, call: Call) -> ProofOnly<List<Message>> {
   claim result == scanner.delivered
 
   var given = scanner.delivered
-  scanner.flush(message => note(edit given, message))
+  match call {
+    :push(chunk) => scanner.push(chunk, message => note(edit given, message))
+    :end(_) => scanner.flush(message => note(edit given, message))
+  }
+
   given
 }
 
 // In the same way, a grouper's `fixes` are just what its callback has been given.
-pub fn add_calls_back(edit grouper: Grouper, message: Message) -> ProofOnly<List<Fix>> {
+pub fn a_grouper_calls_back(edit grouper: Grouper, call: GrouperCall) -> ProofOnly<List<Fix>> {
   claim result == grouper.fixes
 
   var given = grouper.fixes
-  grouper.add(message, fix => note(edit given, fix))
-  given
-}
-
-pub fn grouper_flush_calls_back(edit grouper: Grouper) -> ProofOnly<List<Fix>> {
-  claim result == grouper.fixes
-
-  var given = grouper.fixes
-  grouper.flush(fix => note(edit given, fix))
-  given
-}
-
-pub fn reset_calls_back(edit grouper: Grouper) -> ProofOnly<List<Fix>> {
-  claim result == grouper.fixes
-
-  var given = grouper.fixes
-  grouper.reset(fix => note(edit given, fix))
+  call_grouper(edit grouper, call, fix => note(edit given, fix))
   given
 }
 
@@ -92,60 +88,29 @@ fn Reported.note(edit self, event: Event) {
   }
 }
 
-// Whether each message that was found has been reported and grouped, and each fix reported.
-spec fn Reported.is_all_of(self, sorter: Sorter) -> Bool {
-  @messages == sorter.scanner.delivered
-    and @messages == sorter.grouper.heard
-    and @fixes == sorter.grouper.fixes
+// A sorter, and all that its callback has been given. Each message that it has found has been
+// reported and grouped, and each fix has been reported. So the claims of its scanner and its
+// grouper are true of what a caller sees.
+pub type Watched { pub readonly sorter: Sorter, pub readonly reported: Reported }
+  claim @reported.messages == @sorter.scanner.delivered
+  claim @sorter.grouper.heard == @sorter.scanner.delivered
+  claim @reported.fixes == @sorter.grouper.fixes
+
+// Each call has its own method, since the prover can't follow all of their loops at once.
+pub fn Watched.push(edit self, chunk: [u8]) { @sorter.push(chunk, event => @reported.note(event)) }
+
+pub fn Watched.pause(edit self) { @sorter.pause(event => @reported.note(event)) }
+
+pub fn Watched.flush(edit self) {
+  claim @sorter.grouper.flushes == (old @sorter).grouper.flushes + [@sorter.grouper.recent_heard()]
+
+  @sorter.flush(event => @reported.note(event))
 }
 
-// A sorter keeps that true at every push, pause, flush and reset. It's spelled out, so that the
-// prover sees what the scanner's loop has to keep equal.
-pub fn push_reports(edit sorter: Sorter, chunk: [u8], edit reported: Reported) {
-  proved require reported.is_all_of(sorter)
-  claim reported.messages == sorter.scanner.delivered
-  claim sorter.grouper.heard == sorter.scanner.delivered
-  claim reported.fixes == sorter.grouper.fixes
+pub fn Watched.reset(edit self) {
+  claim @sorter.grouper.has_kept_promises_since((old @sorter).grouper)
 
-  sorter.push(chunk, event => reported.note(event))
-}
-
-pub fn pause_reports(edit sorter: Sorter, edit reported: Reported) {
-  proved require reported.is_all_of(sorter)
-  claim reported.messages == sorter.scanner.delivered
-  claim sorter.grouper.heard == sorter.scanner.delivered
-  claim reported.fixes == sorter.grouper.fixes
-
-  sorter.pause(event => reported.note(event))
-}
-
-pub fn flush_reports(edit sorter: Sorter, edit reported: Reported) {
-  proved require reported.is_all_of(sorter)
-  claim reported.messages == sorter.scanner.delivered
-  claim sorter.grouper.heard == sorter.scanner.delivered
-  claim reported.fixes == sorter.grouper.fixes
-  claim sorter.grouper.flushes == (old sorter).grouper.flushes + [sorter.grouper.recent_heard()]
-
-  sorter.flush(event => reported.note(event))
-}
-
-pub fn reset_reports(edit sorter: Sorter, edit reported: Reported) {
-  proved require reported.is_all_of(sorter)
-  claim reported.messages == sorter.scanner.delivered
-  claim sorter.grouper.heard == sorter.scanner.delivered
-  claim reported.fixes == sorter.grouper.fixes
-  claim reported.keeps_promises((old sorter).grouper)
-
-  sorter.reset(event => reported.note(event))
-}
-
-// Whether the fixes since `was` was made or reset are right for the messages since then, with no
-// others to draw on. Since `was` itself, there has been just one flush or reset, at the end.
-spec fn Reported.keeps_promises(self, was: Grouper) -> Bool {
-  heard = @messages[min(was.earlier_heard.size, @messages.size)..]
-  fixes = @fixes[min(was.earlier_fixes.size, @fixes.size)..]
-  history = History { first_run: was.first_run(), heard, fixes, flushes: was.flushes + [heard] }
-  promises.are_kept(history, [], was.spread)
+  @sorter.reset(event => @reported.note(event))
 }
 
 // The history of a new sorter that has reported these, and has only been flushed at the end.
@@ -153,79 +118,75 @@ spec fn Reported.history(self) -> History {
   History { first_run: 0, heard: @messages, fixes: @fixes, flushes: [@messages] }
 }
 
-pub type Ending = pause | flush | reset
-
 // Sorts a stream that's cut into chunks in any way, with a sorter that's new or has been paused,
 // flushed or reset.
-pub fn sort_next(edit sorter: Sorter, chunks: [[u8]], ending: Ending, edit reported: Reported) {
-  spec earlier = (old reported).messages
-  spec earlier_bytes = (old sorter).counts().total_bytes()
-  spec was = (old sorter).grouper
+pub fn Watched.sort_next(edit self, chunks: [[u8]], ending: Ending) {
+  spec earlier = (old @reported).messages
+  spec earlier_bytes = (old @sorter).counts().total_bytes()
+  spec was = (old @sorter).grouper
 
   // It leaves the sorter ready for another stream, so these laws hold after any number of pauses,
   // flushes and resets.
-  proved require reported.is_all_of(sorter) and sorter.held_bytes() == 0
-  claim reported.is_all_of(sorter) and sorter.held_bytes() == 0
+  proved require @sorter.held_bytes() == 0
+  claim @sorter.held_bytes() == 0
 
-  claim reported.messages == earlier + messages_in(stream_of(chunks), :has_ended)
-  claim sorter.counts().total_bytes() == earlier_bytes + chunks.sum(chunk => chunk.size)
-  claim sorter.counts().describes(reported.messages)
-  claim promises.fixes_rise(reported.fixes)
-  claim if ending is not :pause { reported.keeps_promises(was) }
+  claim @reported.messages == earlier + messages_in(stream_of(chunks), :has_ended)
+  claim @sorter.counts().total_bytes() == earlier_bytes + chunks.sum(chunk => chunk.size)
+  claim @sorter.counts().describes(@reported.messages)
+  claim promises.fixes_rise(@reported.fixes)
+  claim if ending is not :pause { @sorter.grouper.has_kept_promises_since(was) }
 
   // A pause adds no flush to those that can cost a fix a part. The fixes that it leaves held are
   // judged with the rest, at the next flush or reset.
   claim if ending is :pause {
-    sorter.grouper.carries_on_from(was) and sorter.grouper.flushes == was.flushes
+    @sorter.grouper.carries_on_from(was) and @sorter.grouper.flushes == was.flushes
   }
 
   // The only flush that can cost a fix a part is the one at the end of each stream.
   claim if ending is :flush {
-    sorter.grouper.carries_on_from(was)
-      and sorter.grouper.flushes == was.flushes + [sorter.grouper.recent_heard()]
+    @sorter.grouper.carries_on_from(was)
+      and @sorter.grouper.flushes == was.flushes + [@sorter.grouper.recent_heard()]
   }
 
   // No later fix can draw on a message that was reported up to a reset.
   claim if ending is :reset {
-    sorter.grouper.earlier_heard == reported.messages
-      and sorter.grouper.earlier_fixes == reported.fixes
-      and sorter.grouper.spread == was.spread
-      and sorter.grouper.flushes == []
+    @sorter.grouper.earlier_heard == @reported.messages
+      and @sorter.grouper.earlier_fixes == @reported.fixes
+      and @sorter.grouper.spread == was.spread
+      and @sorter.grouper.flushes == []
   }
 
   for done, chunk in chunks {
-    // This makes the claims of the scanner and the grouper true of what the callback was given.
-    invariant reported.is_all_of(sorter)
-    invariant sorter.grouper.carries_on_from(was) and sorter.grouper.flushes == was.flushes
-    invariant sorter.scanner.delivered
+    invariant @sorter.grouper.carries_on_from(was) and @sorter.grouper.flushes == was.flushes
+    invariant @sorter.scanner.delivered
       == earlier + messages_in(stream_of(chunks[..done]), :may_continue)
-    invariant sorter.scanner.held() == undecided_end(stream_of(chunks[..done]))
-    invariant sorter.counts().total_bytes() + sorter.held_bytes()
+    invariant @sorter.scanner.held() == undecided_end(stream_of(chunks[..done]))
+    invariant @sorter.counts().total_bytes() + @sorter.held_bytes()
       == earlier_bytes + chunks[..done].sum(each => each.size)
 
-    push_reports(edit sorter, chunk, edit reported)
+    @push(chunk)
     proof reading.reading_resumes(stream_of(chunks[..done]), chunk, :may_continue)
   }
 
   match ending {
-    :pause => pause_reports(edit sorter, edit reported)
-    :flush => flush_reports(edit sorter, edit reported)
-    :reset => reset_reports(edit sorter, edit reported)
+    :pause => @pause()
+    :flush => @flush()
+    :reset => @reset()
   }
 
   // Without this, the proof needs the longer search.
   proof promises.fixes_rise_across_a_reset(
-    sorter.grouper.earlier_fixes,
-    sorter.grouper.recent_fixes(),
+    @sorter.grouper.earlier_fixes,
+    @sorter.grouper.recent_fixes(),
   )
   proof reading.reading_resumes(stream_of(chunks), [], :has_ended)
 }
 
 // Sorts a new sorter's first stream.
-pub fn sort_all(spread: Spread, chunks: [[u8]]) -> (Sorter, Reported) {
-  spec counts = result.0.counts()
-  spec messages = result.1.messages
-  spec fixes = result.1.fixes
+pub fn sort_all(spread: Spread, chunks: [[u8]]) -> Watched {
+  spec counts = result.sorter.counts()
+  spec messages = result.reported.messages
+  spec fixes = result.reported.fixes
 
   // The messages are those of the whole stream, so the cuts make no difference.
   claim messages == messages_in(stream_of(chunks), :has_ended)
@@ -234,10 +195,10 @@ pub fn sort_all(spread: Spread, chunks: [[u8]]) -> (Sorter, Reported) {
   claim counts.message_bytes + counts.noise_bytes == chunks.sum(chunk => chunk.size)
   claim counts.describes(messages)
 
-  claim promises.no_fix_mixes_ticks(result.1.history()) and promises.fixes_rise(fixes)
+  claim promises.no_fix_mixes_ticks(result.reported.history()) and promises.fixes_rise(fixes)
 
   // Each position that came in time has a fix for its tick.
-  claim promises.no_tick_lacks_a_fix(result.1.history())
+  claim promises.no_tick_lacks_a_fix(result.reported.history())
 
   // So has any whose tick is no lower than an earlier position's, whatever the rule for restarts
   // is, and whatever else is on the wire.
@@ -249,7 +210,7 @@ pub fn sort_all(spread: Spread, chunks: [[u8]]) -> (Sorter, Reported) {
   }
 
   // No correction or sentence changes which positions get a fix, or in which run.
-  claim promises.only_positions_decide(result.1.history())
+  claim promises.only_positions_decide(result.reported.history())
 
   // While the messages stay within the spread, each fix has the first parts sent for its tick.
   claim if promises.stays_within(messages, spread) {
@@ -259,10 +220,10 @@ pub fn sort_all(spread: Spread, chunks: [[u8]]) -> (Sorter, Reported) {
   claim never allocates
   claim terminates
 
-  var sorter = Sorter.new(spread), reported = Reported {}
-  sort_next(edit sorter, chunks, :flush, edit reported)
-  proof promises.positions_that_never_went_back_are_in_time(reported.messages, 0)
-  (sorter, reported)
+  var watched = Watched { sorter: Sorter.new(spread), reported: Reported {} }
+  watched.sort_next(chunks, :flush)
+  proof promises.positions_that_never_went_back_are_in_time(watched.reported.messages, 0)
+  watched
 }
 
 // Sorts a new sorter's bursts of chunks, with a pause after each, and flushes at the end.
@@ -276,18 +237,19 @@ pub fn sort_with_pauses(spread: Spread, bursts: [List<[u8]>]) -> Reported {
     every fix in result.fixes { promises.has_first_parts(result.messages, fix) }
   }
 
-  var sorter = Sorter.new(spread), reported = Reported {}
-  spec at_start = sorter.grouper
+  var watched = Watched { sorter: Sorter.new(spread), reported: Reported {} }
+  spec at_start = watched.sorter.grouper
   for done, burst in bursts {
-    invariant sorter.grouper.carries_on_from(at_start) and sorter.grouper.flushes == []
-    invariant reported.messages
+    invariant watched.sorter.grouper.carries_on_from(at_start)
+      and watched.sorter.grouper.flushes == []
+    invariant watched.reported.messages
       == bursts[..done].flat_map(each => messages_in(stream_of(each), :has_ended))
 
-    sort_next(edit sorter, burst, :pause, edit reported)
+    watched.sort_next(burst, :pause)
   }
 
-  sort_next(edit sorter, [], :flush, edit reported)
-  reported
+  watched.sort_next([], :flush)
+  watched.reported
 }
 
 // A pause that frees no message reports nothing, and leaves the grouper just as it was.
@@ -302,7 +264,7 @@ pub fn a_pause_alone_changes_no_fix(edit sorter: Sorter, edit reported: Reported
 // The spread never changes which positions get a fix, in which run, or in what order.
 pub proof fn the_spread_places_no_fix(one: Spread, another: Spread, chunks: [[u8]]) {
   claim if sort_all(one, chunks) returns first and sort_all(another, chunks) returns second {
-    promises.placings_of(first.1.fixes) == promises.placings_of(second.1.fixes)
+    promises.placings_of(first.reported.fixes) == promises.placings_of(second.reported.fixes)
   }
 }
 
@@ -344,35 +306,29 @@ pub fn reset_and_compare(edit grouper: Grouper, inputs: [Message?]) -> Grouper {
   fresh
 }
 
-// No chunk can crash a sorter in any state, short of overflowing a count.
-pub fn push_and_flush_are_safe(edit sorter: Sorter, chunk: [u8]) {
+// No call can crash a sorter in any state, short of overflowing a count. Each CRC is of under 1 KB,
+// and the calls themselves claim how many there are.
+pub fn any_sorter_call_is_safe(edit sorter: Sorter, call: Call) {
   claim never panics except [count.plus]
+  claim never allocates
+  claim terminates
+  claim before checksum.of(data) { data.size < 1024 }
 
-  sorter.push(chunk, _ => {})
-  sorter.flush(_ => {})
+  match call {
+    :push(chunk) => sorter.push(chunk, _ => {})
+    :end(:pause) => sorter.pause(_ => {})
+    :end(:flush) => sorter.flush(_ => {})
+    :end(:reset) => sorter.reset(_ => {})
+  }
 }
 
-pub fn a_pause_is_safe(edit sorter: Sorter) {
+// Nor can any crash a grouper that's used alone, so its queue always has room.
+pub fn any_grouper_call_is_safe(edit grouper: Grouper, call: GrouperCall) {
   claim never panics except [count.plus]
   claim never allocates
   claim terminates
 
-  sorter.pause(_ => {})
-}
-
-pub fn a_reset_is_safe(edit sorter: Sorter) {
-  claim never panics except [count.plus]
-  claim never allocates
-  claim terminates
-
-  sorter.reset(_ => {})
-}
-
-// Nor can any message crash a grouper that's used alone, so its queue always has room.
-pub fn any_message_is_safe(edit grouper: Grouper, message: Message) {
-  claim never panics except [count.plus]
-
-  grouper.add(message, _ => {})
+  call_grouper(edit grouper, call, _ => {})
 }
 
 // That exception lets off every panic in `plus`, so this says that it has no other.
@@ -384,10 +340,9 @@ pub fn a_count_that_fits_is_safe(so_far: Int, more: Size) {
 }
 
 // And no count is above the number of bytes, so that takes 2^63 of them.
-pub proof fn counts_are_bounded(sorter: Sorter, reported: Reported) {
+pub proof fn counts_are_bounded(watched: Watched) {
+  spec sorter = watched.sorter
   spec counts = sorter.counts()
-
-  require reported.is_all_of(sorter)
 
   claim max(counts.message_bytes, counts.noise_bytes) <= counts.total_bytes()
   claim max(counts.messages, counts.false_starts) <= counts.total_bytes()

@@ -8,13 +8,13 @@ pub module
 // Every index and shift has to be proved safe, so that nothing on the wire can crash the caller.
 must only panic explicitly
 
-import ./src/checksum
 import ./src/fix
 import ./src/frame
 import ./src/grouper
 import ./src/message
 import ./src/scanner
 import ./src/spread
+import ./src/work
 
 pub type Tick = message.Tick
 pub type Message = message.Message
@@ -46,11 +46,8 @@ pub fn Sorter.new(spread: Spread = 0) -> Sorter {
 
 // Takes the wire's next bytes, of any number, and reports each message and fix that's now ready.
 pub fn Sorter.push(edit self, chunk: [u8], report: fn(Event)) {
-  // It does no more work than one push of its scanner may.
   spec uncounted = (old @scanner).held_bytes + chunk.size
-  claim frame.examine.calls.size <= uncounted - @scanner.held_bytes + 2 except [report]
-  claim checksum.of.calls.size <= uncounted - @scanner.held_bytes except [report]
-  claim before checksum.of(data) { data.size < 1024 } except [report]
+  claim work.is_paid_for(uncounted - @scanner.held_bytes, free_looks: 2) except [report]
 
   // Where a chunk ends never costs a fix the parts that are still on their way.
   claim Grouper.flush never called except [report]
@@ -62,9 +59,7 @@ pub fn Sorter.push(edit self, chunk: [u8], report: fn(Event)) {
 // other fixes stay held. Call it when the wire falls quiet, and not after every read, since a
 // message that has only partly arrived becomes noise.
 pub fn Sorter.pause(edit self, report: fn(Event)) {
-  claim frame.examine.calls.size <= old @scanner.held_bytes except [report]
-  claim checksum.of.calls.size <= old @scanner.held_bytes except [report]
-  claim before checksum.of(data) { data.size < 1024 } except [report]
+  claim work.is_paid_for(old @scanner.held_bytes, free_looks: 0) except [report]
 
   // Only the messages that it frees can release a fix, or drop a part.
   claim Grouper.flush never called except [report]
@@ -76,14 +71,12 @@ pub fn Sorter.pause(edit self, report: fn(Event)) {
 // Does what a pause does, and then reports every held fix, so a part that comes for one afterward
 // is late. Call it when the stream ends.
 pub fn Sorter.flush(edit self, report: fn(Event)) {
-  claim frame.examine.calls.size <= old @scanner.held_bytes except [report]
-  claim checksum.of.calls.size <= old @scanner.held_bytes except [report]
-  claim before checksum.of(data) { data.size < 1024 } except [report]
+  claim work.is_paid_for(old @scanner.held_bytes, free_looks: 0) except [report]
 
   // Nor does a flush cost a fix the parts that a false start was holding up.
   claim before Grouper.add(_, _, _) { Grouper.flush never called } except [report]
 
-  @scanner.flush(found => report_with_fixes(found, edit @grouper, report))
+  @pause(report)
   @grouper.flush(ready => report(:fix(ready)))
 }
 
@@ -91,14 +84,12 @@ pub fn Sorter.flush(edit self, report: fn(Event)) {
 // receiver's last byte and the new one's first. It reports all that a flush would, and drops the
 // parts that are waiting. The next position begins a new run, and the counts carry on.
 pub fn Sorter.reset(edit self, report: fn(Event)) {
-  claim frame.examine.calls.size <= old @scanner.held_bytes except [report]
-  claim checksum.of.calls.size <= old @scanner.held_bytes except [report]
-  claim before checksum.of(data) { data.size < 1024 } except [report]
+  claim work.is_paid_for(old @scanner.held_bytes, free_looks: 0) except [report]
 
   // The messages that a false start was holding up belong before the reset.
   claim before Grouper.add(_, _, _) { Grouper.reset never called } except [report]
 
-  @scanner.flush(found => report_with_fixes(found, edit @grouper, report))
+  @pause(report)
   @grouper.reset(ready => report(:fix(ready)))
 }
 

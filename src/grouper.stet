@@ -97,7 +97,7 @@ pub fn Grouper.flush(edit self, report: fn(Fix)) {
 // Reports every fix that's held, drops the parts that are waiting, and starts afresh. The next
 // position begins a new run, whatever its tick. The counts carry on.
 pub fn Grouper.reset(edit self, report: fn(Fix)) {
-  claim @has_started_afresh(old self)
+  claim @has_started_afresh(old self) and @has_kept_promises_since(old self)
 
   @flush(report)
   @start_afresh()
@@ -254,6 +254,19 @@ pub spec fn Grouper.carries_on_from(self, before: Grouper) -> Bool {
   @spread == before.spread
     and @earlier_heard == before.earlier_heard
     and @earlier_fixes == before.earlier_fixes
+}
+
+// Whether the history that `before` was part of has kept the promises, with no fix left held. Since
+// `before` itself, there must have been just one flush or reset, at the end.
+pub spec fn Grouper.has_kept_promises_since(self, before: Grouper) -> Bool {
+  heard = @heard[min(before.earlier_heard.size, @heard.size)..]
+  fixes = @fixes[min(before.earlier_fixes.size, @fixes.size)..]
+  flushes = before.flushes + [heard]
+  promises.are_kept(
+    History { first_run: before.first_run(), heard, fixes, flushes },
+    [],
+    before.spread,
+  )
 }
 
 spec fn Grouper.pending(self) -> Pending {
