@@ -56,7 +56,7 @@ pub fn scan_all(edit scanner: Scanner, chunks: [[u8]]) {
   require scanner.held_bytes == 0
 
   // It delivers the messages of the whole stream, so the cuts make no difference.
-  claim scanner.delivered == old scanner.delivered + messages_in(stream_of(chunks), :has_ended)
+  claim scanner.delivered == old scanner.delivered + messages_of(chunks)
 
   for done, chunk in chunks {
     invariant scanner.delivered
@@ -74,6 +74,10 @@ pub fn scan_all(edit scanner: Scanner, chunks: [[u8]]) {
 fn note<T>(edit given: ProofOnly<List<T>>, item: T) { given = proof_only(given + [item]) }
 
 spec fn stream_of(chunks: [[u8]]) -> [u8] { chunks.flat_map(chunk => chunk) }
+
+spec fn messages_of(chunks: [[u8]]) -> [Message] { messages_in(stream_of(chunks), :has_ended) }
+
+spec fn size_of(chunks: [[u8]]) -> Int { chunks.sum(chunk => chunk.size) }
 
 // All that a sorter's callback has been given.
 pub data Reported {
@@ -130,8 +134,8 @@ pub fn Watched.sort_next(edit self, chunks: [[u8]], ending: Ending) {
   proved require @sorter.held_bytes() == 0
   claim @sorter.held_bytes() == 0
 
-  claim @reported.messages == earlier + messages_in(stream_of(chunks), :has_ended)
-  claim @sorter.counts().total_bytes() == earlier_bytes + chunks.sum(chunk => chunk.size)
+  claim @reported.messages == earlier + messages_of(chunks)
+  claim @sorter.counts().total_bytes() == earlier_bytes + size_of(chunks)
   claim @sorter.counts().describes(@reported.messages)
   claim promises.fixes_rise(@reported.fixes)
   claim if ending is not :pause { @sorter.grouper.has_kept_promises_since(was) }
@@ -162,7 +166,7 @@ pub fn Watched.sort_next(edit self, chunks: [[u8]], ending: Ending) {
       == earlier + messages_in(stream_of(chunks[..done]), :may_continue)
     invariant @sorter.scanner.held() == undecided_end(stream_of(chunks[..done]))
     invariant @sorter.counts().total_bytes() + @sorter.held_bytes()
-      == earlier_bytes + chunks[..done].sum(each => each.size)
+      == earlier_bytes + size_of(chunks[..done])
 
     @push(chunk)
     proof reading.reading_resumes(stream_of(chunks[..done]), chunk, :may_continue)
@@ -182,17 +186,19 @@ pub fn Watched.sort_next(edit self, chunks: [[u8]], ending: Ending) {
   proof reading.reading_resumes(stream_of(chunks), [], :has_ended)
 }
 
-// Sorts a new sorter's first stream.
-pub fn sort_all(spread: Spread, chunks: [[u8]]) -> Watched {
+// Gives a new sorter any number of streams that each end in a pause, and then one that ends in a
+// flush. Each is cut into chunks in any way.
+pub fn sort_all(spread: Spread, paused: [List<[u8]>], last: [[u8]]) -> Watched {
   spec counts = result.sorter.counts()
   spec messages = result.reported.messages
   spec fixes = result.reported.fixes
 
-  // The messages are those of the whole stream, so the cuts make no difference.
-  claim messages == messages_in(stream_of(chunks), :has_ended)
+  // The messages are those of each whole stream, so the cuts make no difference.
+  claim messages == paused.flat_map(chunks => messages_of(chunks)) + messages_of(last)
 
   // Every byte is counted once, as part of a message that was reported or as noise.
-  claim counts.message_bytes + counts.noise_bytes == chunks.sum(chunk => chunk.size)
+  claim counts.message_bytes + counts.noise_bytes
+    == paused.sum(chunks => size_of(chunks)) + size_of(last)
   claim counts.describes(messages)
 
   claim promises.no_fix_mixes_ticks(result.reported.history()) and promises.fixes_rise(fixes)
@@ -221,35 +227,19 @@ pub fn sort_all(spread: Spread, chunks: [[u8]]) -> Watched {
   claim terminates
 
   var watched = Watched { sorter: Sorter.new(spread), reported: Reported {} }
-  watched.sort_next(chunks, :flush)
-  proof promises.positions_that_never_went_back_are_in_time(watched.reported.messages, 0)
-  watched
-}
-
-// Sorts a new sorter's bursts of chunks, with a pause after each, and flushes at the end.
-pub fn sort_with_pauses(spread: Spread, bursts: [List<[u8]>]) -> Reported {
-  claim result.messages == bursts.flat_map(burst => messages_in(stream_of(burst), :has_ended))
-
-  // However many pauses there are, no tick loses its fix, and no fix loses a part.
-  claim promises.no_tick_lacks_a_fix(result.history())
-  claim promises.only_positions_decide(result.history())
-  claim if promises.stays_within(result.messages, spread) {
-    every fix in result.fixes { promises.has_first_parts(result.messages, fix) }
-  }
-
-  var watched = Watched { sorter: Sorter.new(spread), reported: Reported {} }
   spec at_start = watched.sorter.grouper
-  for done, burst in bursts {
+  for done, chunks in paused {
     invariant watched.sorter.grouper.carries_on_from(at_start)
       and watched.sorter.grouper.flushes == []
-    invariant watched.reported.messages
-      == bursts[..done].flat_map(each => messages_in(stream_of(each), :has_ended))
+    invariant watched.reported.messages == paused[..done].flat_map(each => messages_of(each))
+    invariant watched.sorter.counts().total_bytes() == paused[..done].sum(each => size_of(each))
 
-    watched.sort_next(burst, :pause)
+    watched.sort_next(chunks, :pause)
   }
 
-  watched.sort_next([], :flush)
-  watched.reported
+  watched.sort_next(last, :flush)
+  proof promises.positions_that_never_went_back_are_in_time(watched.reported.messages, 0)
+  watched
 }
 
 // A pause that frees no message reports nothing, and leaves the grouper just as it was.
@@ -262,8 +252,14 @@ pub fn a_pause_alone_changes_no_fix(edit sorter: Sorter, edit reported: Reported
 }
 
 // The spread never changes which positions get a fix, in which run, or in what order.
-pub proof fn the_spread_places_no_fix(one: Spread, another: Spread, chunks: [[u8]]) {
-  claim if sort_all(one, chunks) returns first and sort_all(another, chunks) returns second {
+pub proof fn the_spread_places_no_fix(
+  one: Spread,
+  another: Spread,
+  paused: [List<[u8]>],
+  last: [[u8]],
+) {
+  claim if sort_all(one, paused, last) returns first
+      and sort_all(another, paused, last) returns second {
     promises.placings_of(first.reported.fixes) == promises.placings_of(second.reported.fixes)
   }
 }
