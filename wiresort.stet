@@ -33,7 +33,7 @@ pub type Spread = spread.Spread
 // A fix comes just after the message that released it. One message can release several.
 pub type Event = message(Message) | fix(Fix)
 
-// The laws in proved.stet read these fields.
+// The claims in laws/ read these fields.
 pub type Sorter { internal readonly scanner: Scanner, internal readonly grouper: Grouper }
 
 // The spread is how many ticks, from 0 to 20, a fix's parts may be out of step with its position.
@@ -73,7 +73,7 @@ pub fn Sorter.pause(edit self, report: fn(Event)) {
 pub fn Sorter.flush(edit self, report: fn(Event)) {
   claim work.is_paid_for(old @scanner.held_bytes, free_looks: 0) except [report]
 
-  // Nor does a flush cost a fix the parts that a false start was holding up.
+  // A flush never costs a fix the parts that a false start was holding up.
   claim before Grouper.add(_, _, _) { Grouper.flush never called } except [report]
 
   @pause(report)

@@ -36,8 +36,8 @@ pub fn HeldFixes.push(edit self, fix: Fix) {
   if @end == capacity {
     size = @end - @first_held
 
-    // proved.stet shows that this never happens. As a `require`, it would rest on Grouper's claims,
-    // and every user's release would have to prove those again.
+    // laws/safety.stet shows that this never happens. As a `require`, it would rest on Grouper's
+    // claims, and every user's release would have to prove those again.
     if size == capacity { panic("only the fixes within the spread are held") }
     @slots.copy_items(@first_held, 0, size)
     @first_released = 0

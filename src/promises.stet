@@ -1,5 +1,5 @@
 // What must always be true of the fixes in a history. Grouper claims it of its own, and the laws in
-// proved.stet claim it of what a Sorter reports.
+// laws/streams.stet claim it of what a Sorter reports.
 
 part proofs/first_parts, proofs/promises
 

@@ -43,7 +43,8 @@ pub type Scanner {
   // That candidate stays undecided until it has at least this many.
   needed_bytes: FrameSize,
   pub readonly counts: Counts,
-  // All that `deliver` has been given. It's only for claims, and proved.stet ties it to real calls.
+  // All that `deliver` has been given. It's only for claims, and laws/callbacks.stet ties it to
+  // real calls.
   pub readonly delivered: ProofOnly<List<Message>> = proof_only([]),
 }
   claim @counts.describes(@delivered)
