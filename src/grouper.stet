@@ -27,8 +27,9 @@ pub type Grouper {
   pub readonly late_messages: Int = 0,
   // The corrections and SAT sentences that waited for a position, and were dropped or replaced.
   pub readonly dropped_parts: Int = 0,
-  // The rest are only for claims, which read the latest reset's part of them as one `history()`.
-  // They stay separate fields because callers' own claims can name them.
+  // The rest are only for claims, which read them as one `history()` since the latest reset. They
+  // stay separate fields because callers' own claims can name them, as callers/own_claims.stet
+  // does.
   //
   // All the messages that it has been given, and the fixes that it has released.
   pub readonly heard: ProofOnly<List<Message>> = proof_only([]),
@@ -109,9 +110,11 @@ inline fn Grouper.take_in(edit self, message: Message) {
   claim @has_taken_in(old self, message)
 
   tick = message.tick
+
+  // A position that begins a tick has its fix held, with any parts that were waiting for it. Any
+  // other is late, unless it repeats the newest while that one's fix is held.
   if message.body is :position(measured) {
     if follow_tick(edit @newest, edit @late_row, tick) {
-      // It begins a tick, whose fix is held with any parts that were waiting for it.
       (offset, offsets_dropped) = @offsets.move_on_to(tick, @spread)
       (quality, qualities_dropped) = @qualities.move_on_to(tick, @spread)
       @dropped_parts = plus(@dropped_parts, offsets_dropped + qualities_dropped)
@@ -119,37 +122,33 @@ inline fn Grouper.take_in(edit self, message: Message) {
     } else if tick != @newest.tick or not @queue.has_fix_for(tick) {
       @late_messages = plus(@late_messages, 1)
     }
-  } else if part_in(message) is some(part) {
-    if @newest.is_before(tick) {
-      // It waits for its position.
-      has_replaced_one = match part {
-        :offset(offset) => @offsets.add(tick, offset, @spread)
-        :quality(quality) => @qualities.add(tick, quality, @spread)
-      }
-
-      if has_replaced_one { @dropped_parts = plus(@dropped_parts, 1) }
-    } else if not @queue.join(tick, part) {
-      @late_messages = plus(@late_messages, 1)
-    }
   }
 
+  // An early part waits, and may replace another. Any other joins its tick's held fix, or is late.
+  is_early = @newest.is_before(tick)
+  match part_in(message) {
+    none => {}
+    some(:offset(offset)) if is_early => {
+      if @offsets.add(tick, offset, @spread) { @dropped_parts = plus(@dropped_parts, 1) }
+    }
+    some(:quality(quality)) if is_early => {
+      if @qualities.add(tick, quality, @spread) { @dropped_parts = plus(@dropped_parts, 1) }
+    }
+    some(part) => if not @queue.join(tick, part) { @late_messages = plus(@late_messages, 1) }
+  }
+
+  // The held fixes go in order, as far as the first that isn't due.
   held = @queue.all()
   @queue.release(held.find_where(fix => not is_due(fix, @newest.run, tick, @spread)) else held.size)
 
+  // The rest is only for claims.
+  spec history = (old self).history()
+  spec before = (old self).pending()
+  spec released = @queue.released()
   @heard = proof_only(@heard + [message])
-  @fixes = proof_only(@fixes + @queue.released())
-  proof {
-    was = old self
-    prove @history() == was.history().after_hearing(message).after_releasing(@queue.released())
-    promises.a_message_keeps_them(
-      was.history(),
-      was.pending(),
-      message,
-      @spread,
-      @queue.released(),
-      @pending(),
-    )
-  }
+  @fixes = proof_only(@fixes + released)
+  prove @history() == history.after_hearing(message).after_releasing(released)
+  proof promises.a_message_keeps_them(history, before, message, @spread, released, @pending())
 }
 
 fn Grouper.release_all(edit self) {
