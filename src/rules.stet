@@ -1,5 +1,5 @@
-// The rules in NOTES.md for what a message does to the fixes that are held and the parts that wait,
-// stated for claims to hold a Grouper to. None of this is compiled.
+// The rules in README.md and NOTES.md for what a message does to the fixes that are held and the
+// parts that wait, stated for claims to hold a Grouper to. None of this is compiled.
 
 part proofs/rules
 

@@ -1,5 +1,6 @@
 // What a series of messages says about the receiver's ticks, for claims to use. It's worked out
-// from the messages alone, by the rules in NOTES.md. None of this is compiled.
+// from the messages alone, by the rules for restarts in README.md and NOTES.md. None of this is
+// compiled.
 
 import ./fix { Fix }
 import ./message { Message, Position, Tick }

@@ -16,16 +16,13 @@ pub fn doubled(n: u8) -> Int {
   2 * Int(n)
 }'
 
-readme_example() {
-  sed -n '/^```stet$/,/^```$/p' README.md | sed "/^\`\`\`/d; s/sorter\.flush/sorter.$1/"
-}
+readme_block() { sed -n "/^\`\`\`$1\$/,/^\`\`\`\$/p" README.md | sed '/^```/d'; }
 
 for extra in '' "$own_claim"; do
   for ending in flush reset; do
-    readme_example $ending | release "README.md's example, with a $ending" "$extra"
-    expect_same "$(run)" 'a message for tick 7
-tick 7 is at 1200, -300
-5 bytes of noise'
+    readme_block stet | sed "s/sorter\.flush/sorter.$ending/" |
+      release "README.md's example, with a $ending" "$extra"
+    expect_same "$(run)" "$(readme_block text)"
   done
 
   release 'a lone grouper' "$extra" < callers/lone_grouper.stet
