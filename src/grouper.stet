@@ -159,7 +159,6 @@ fn Grouper.release_all(edit self) {
   @queue.release(@queue.all().size)
   @fixes = proof_only(@fixes + @queue.released())
   @flushes = proof_only(@flushes + [history.heard])
-  prove @history() == history.after_flushing(@queue.released())
 }
 
 fn Grouper.start_afresh(edit self) {

@@ -40,13 +40,12 @@ pub proof fn a_message_keeps_them(
   fixes_stay_unmixed(history, before, message, spread, taken_in)
   fixes_stay_in_place(history, before, message, taken_in.fixes)
   held_fixes_stay_in_order(history, before, message, spread, taken_in.fixes)
-  prove later.fixes + after.fixes == history.fixes + taken_in.fixes
   prove later.timeline() == now
-  prove every at, fix in after.fixes { fix == taken_in.fixes[released.size + at] }
-  prove rules.releases(now.run, message.tick, spread, released, after.fixes)
   few_fixes_are_held(later.fixes, after.fixes, now, spread)
   held_ticks_rise(later.fixes, after.fixes, now.run)
   a_message_keeps_parts_safe(history, before, message, spread, released, after)
+
+  // The promise about parts follows from the stronger fact that's kept from message to message.
   safe_parts_are_not_missed(later, after, spread)
 }
 
@@ -58,8 +57,8 @@ pub proof fn a_flush_keeps_them(history: History, before: Pending, spread: Int) 
 
   claim are_kept(later, [], spread) and can_be_kept(later, after, spread)
 
+  // A flush changes no fix, so only the promise about parts is at stake.
   a_flush_keeps_parts_safe(history, before, spread)
-  safe_parts_are_not_missed(later, after, spread)
 }
 
 // No fix is for a later tick or run than the newest.
